@@ -1,0 +1,73 @@
+// What you say happened, whether or not it did.
+import ./house { Act, Thing }
+
+pub type Account {
+  // What you did, in the order that you remember it.
+  pub readonly story: List<Act>,
+  // What you've said wasn't you. The other figure is made of this and nothing else.
+  pub readonly disowned: List<Thing>,
+}
+  // Nothing is on a trail twice, or on both trails.
+  claim @story.all_distinct(act => act.thing)
+  claim @disowned.all_distinct(thing => thing)
+  claim every act in @story { not @disowned.has(act.thing) }
+
+pub fn Account.new() -> Account { Account { story: [], disowned: [] } }
+
+pub fn Account.position(self, thing: Thing) -> Int? { @story.find_where(act => act.thing == thing) }
+
+pub fn Account.recollection(self, thing: Thing) -> Act? { @story[try @position(thing)] }
+
+pub fn Account.mentions(self, thing: Thing) -> Bool {
+  @story.any(act => act.thing == thing) or @disowned.has(thing)
+}
+
+pub fn Account.your_minutes(self) -> Int { minutes_of(@story) }
+
+pub fn Account.their_minutes(self) -> Int { @disowned.sum(thing => thing.minutes) }
+
+pub fn minutes_of(acts: [Act]) -> Int { acts.sum(act => act.thing.minutes) }
+
+// A new recollection goes at the end of the story. A second thought keeps the first one's place.
+pub fn Account.recall(edit self, act: Act) {
+  claim @story.has(act)
+  claim every other in old @story { other.thing == act.thing or @story.has(other) }
+  claim @disowned == (old @disowned).filter(thing => thing != act.thing)
+
+  @disowned.retain(thing => thing != act.thing)
+  match @story.find_where(other => other.thing == act.thing) {
+    some(position) => @story[position] = act
+    none => @story.push(act)
+  }
+}
+
+pub fn Account.take_back(edit self, thing: Thing) {
+  claim not @mentions(thing)
+  claim @story == (old @story).filter(act => act.thing != thing)
+  claim @disowned == (old @disowned).filter(other => other != thing)
+
+  @story.retain(act => act.thing != thing)
+  @disowned.retain(other => other != thing)
+}
+
+pub fn Account.disown(edit self, thing: Thing) {
+  spec was_yours = (old @story).any(act => act.thing == thing)
+  spec was_theirs = (old @disowned).has(thing)
+  claim @story == (old @story).filter(act => act.thing != thing)
+  claim if was_theirs { @disowned == old @disowned } else { @disowned == old @disowned + [thing] }
+  claim @your_minutes() == old @your_minutes() - (if was_yours { thing.minutes } else { 0 })
+  claim @their_minutes() == old @their_minutes() + (if was_theirs { 0 } else { thing.minutes })
+
+  @story.retain(act => act.thing != thing)
+  if not @disowned.has(thing) { @disowned.push(thing) }
+}
+
+// Moves a recollection so that `to` others come before it. Does nothing if there's no such place.
+pub fn Account.reorder(edit self, thing: Thing, to: Int) {
+  claim is_permutation(@story, old @story) and @disowned == old @disowned
+
+  from = @position(thing) else return
+  if not (0 <= to < @story.size) { return }
+  act = @story.remove(from)
+  @story.insert(to, act)
+}
