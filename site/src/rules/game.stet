@@ -4,6 +4,7 @@ import ./account { Account }
 import ./house { Act, Room, Thing }
 import ./latch { Latch, rests_on }
 import ./mystery { Mystery }
+import ./night { Night }
 import ./register { Fit }
 
 pub type Move =
@@ -12,14 +13,24 @@ pub type Move =
   | take_back(thing: Thing)
   | reorder(thing: Thing, to: Int)
   | open(latch: Latch)
+  | search(thing: Thing)
+  | follow(act: Act)
+  | ask
 
 Move is Json
+
+pub type Phase = remembering | searching | retracing | asking | found
 
 pub type Game {
   pub readonly mystery: Mystery,
   pub readonly account: Account = Account(),
   pub readonly opened: List<Latch> = [],
+  pub readonly searched: List<Thing> = [],
+  // How many of the other figure's steps have been retraced.
+  followed: Size = 0,
+  has_asked: Bool = false,
 }
+  claim @followed <= steps_of_other(@mystery.night, @account).size
 
 pub fn Game.new(take mystery: Mystery) -> Game {
   claim result.account.disowned.is_empty() and result.opened.is_empty()
@@ -46,13 +57,44 @@ pub fn Game.play(edit self, move: Move) {
       == ((old @opened).has(latch) or move == :open(latch) and old @is_solid(latch))
   }
 
-  match move {
-    :recall(act) => if @can_enter(act.thing.room) { @account.recall(act) }
-    :disown(thing) => if @can_enter(thing.room) { @account.disown(thing) }
-    :take_back(thing) => @account.take_back(thing)
-    :reorder(thing, to) => @account.reorder(thing, to)
-    :open(latch) => if @can_open(latch) { @opened.push(latch) }
+  // A search turns something up just when it's in the right place.
+  claim if move is :search(thing) and old @phase() == :searching and old @can_enter(thing.room) {
+    (@phase() != :searching) == (thing == @mystery.hiding_place)
   }
+
+  var account = @account
+  match move {
+    :recall(act) => if @can_enter(act.thing.room) { account.recall(act) }
+    :disown(thing) => if @can_enter(thing.room) { account.disown(thing) }
+    :take_back(thing) => account.take_back(thing)
+    :reorder(thing, to) => account.reorder(thing, to)
+    :open(latch) => if @can_open(latch) { @opened.push(latch) }
+    :search(thing) => if @can_search(thing) { @searched.push(thing) }
+    :follow(act) => if @phase() == :retracing and @their_next_step() == act { @followed += 1 }
+    :ask => if @phase() == :asking { @has_asked = true }
+  }
+
+  // A different account makes a different figure, who has to be followed from the start.
+  if account != @account {
+    @account = account
+    @followed = 0
+    @has_asked = false
+  }
+}
+
+pub fn Game.phase(self) -> Phase {
+  // There's no short cut to the keys.
+  claim if result == :found {
+    (every thing: Thing { @fit(thing) is :in_register | :disowned })
+      and @searched.has(@mystery.hiding_place)
+      and (not @do_they_have_keys() or @has_asked and @retraced() == @their_steps())
+  }
+
+  if not register.is_complete(@mystery.night, @account) { return :remembering }
+  if not @searched.has(@mystery.hiding_place) { return :searching }
+  if not @do_they_have_keys() { return :found }
+  if @their_next_step() is not none { return :retracing }
+  if @has_asked { :found } else { :asking }
 }
 
 pub fn Game.fit(self, thing: Thing) -> Fit { register.fit(@mystery.night, @account, thing) }
@@ -67,4 +109,38 @@ pub fn Game.can_open(self, latch: Latch) -> Bool { @is_solid(latch) and not @ope
 
 pub fn Game.can_enter(self, room: Room) -> Bool {
   room == :hall or @opened.any(latch => latch.leads_to == room)
+}
+
+pub fn Game.can_search(self, thing: Thing) -> Bool {
+  @phase() == :searching and @can_enter(thing.room) and not @searched.has(thing)
+}
+
+// The keys belong to whoever did the act in which they were put down.
+pub fn Game.do_they_have_keys(self) -> Bool { @account.disowned.has(@mystery.hiding_place) }
+
+pub fn Game.retraced(self) -> List<Act> { @their_steps()[..@followed] }
+
+pub fn Game.their_next_step(self) -> Act? { @their_steps().get(@followed) }
+
+fn Game.their_steps(self) -> List<Act> { steps_of_other(@mystery.night, @account) }
+
+fn steps_of_other(night: Night, account: Account) -> List<Act> {
+  // The other figure does all that you've disowned, and nothing else.
+  claim every act in result {
+    account.disowned.has(act.thing) and act == night.act(act.thing)
+  }
+
+  claim every thing in account.disowned { result.has(night.act(thing)) }
+
+  night.order.filter(thing => account.disowned.has(thing)).map(thing => night.act(thing))
+}
+
+// You're never shut out. Once the rooms that you can reach are settled, another can be opened.
+pub proof fn there_is_a_way_on(game: Game) {
+  require every room: Room {
+    not game.can_enter(room) or register.is_room_settled(game.mystery.night, game.account, room)
+  }
+
+  require any room: Room { not game.can_enter(room) }
+  claim any latch: Latch { game.can_open(latch) and latch.leads_to is not none }
 }

@@ -1,3 +1,6 @@
+import ./detective
+import ./night { Seed }
+
 fn recall_truly(edit game: Game, things: [Thing]) {
   for thing in things { game.play(:recall(game.mystery.night.act(thing))) }
 }
@@ -32,4 +35,44 @@ test "the stair gate waits for both of the rooms downstairs" {
   expect openable(game) == [:kitchen_drawer]
   recall_truly(edit game, [:fern, :record, :fire])
   expect openable(game) == [:kitchen_drawer, :sideboard, :stair_gate]
+}
+
+test "there's no searching until the night is accounted for, and each place counts once" {
+  var game = Game(Mystery(1))
+  game.play(:search(:coat))
+  detective.account_for_night(edit game, [])
+  for thing in [Thing.cup, :cup, :record, :fire] { game.play(:search(thing)) }
+  expect game.searched == [:cup, :record] and game.phase() == :found
+}
+
+test "their steps are retraced in the night's order, and start over if the account changes" {
+  var game = Game(Mystery(1))
+  night = Night(1)
+  detective.account_for_night(edit game, [:fire, :record, :cup])
+  game.play(:search(:record))
+  game.play(:ask)
+  game.play(:follow(night.act(:record)))
+  game.play(:follow(Act { thing: :cup, way: :third }))
+  expect game.phase() == :retracing and game.retraced().is_empty()
+  for thing in [Thing.cup, :record, :fire] { game.play(:follow(night.act(thing))) }
+  expect game.phase() == :asking
+  game.play(:disown(:cup))
+  expect game.phase() == :asking
+  game.play(:disown(:coat))
+  expect game.phase() == :retracing and game.their_next_step() == night.act(:coat)
+}
+
+test "whatever muddle you get into, the clues still lead to the keys" (
+  seed: Seed,
+  early: List<Move>,
+  denied: List<Thing>,
+  late: List<Move>,
+) {
+  var game = Game(Mystery(seed))
+  for move in early { game.play(move) }
+  detective.account_for_night(edit game, [])
+  for move in late { game.play(move) }
+  detective.account_for_night(edit game, denied)
+  detective.fetch_keys(edit game)
+  expect game.phase() == :found
 }

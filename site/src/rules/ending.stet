@@ -1,0 +1,21 @@
+// How a morning ends depends on who had the keys, and on who has more of the night.
+import json { Json }
+import ./game { Game }
+
+pub type Ending = own_hands | to_the_minute | lodger | handed_back | passenger | visitor
+Ending is Json
+
+pub fn ending_of(game: Game) -> Ending? {
+  claim (result is none) == (game.phase() != :found)
+
+  if game.phase() != :found { return none }
+  yours = game.account.your_minutes()
+  is_mostly_theirs = game.account.their_minutes() > yours
+  if game.do_they_have_keys() {
+    if yours == 0 { :visitor } else if is_mostly_theirs { :passenger } else { :handed_back }
+  } else if is_mostly_theirs {
+    :lodger
+  } else {
+    if yours == game.mystery.night.minutes { :to_the_minute } else { :own_hands }
+  }
+}
