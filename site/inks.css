@@ -1,0 +1,70 @@
+/* A drawing says only how much ink each shape takes. The plate that it's on supplies the color. */
+svg :is(.blue, .pink, .yellow) {
+  fill: none;
+  stroke: var(--ink);
+  stroke-width: 2.2;
+  stroke-linecap: round;
+  stroke-linejoin: round;
+}
+
+.blue {
+  --ink: var(--blue);
+  --bare: var(--paper);
+  --surface: var(--paper);
+  --pale: url(#blue-pale);
+  --tint: url(#blue-tint);
+}
+
+/* These two are printed over the blue, so for them white means no ink. */
+.pink {
+  --ink: var(--pink);
+  --bare: white;
+  --surface: #ffb3dc;
+  --pale: url(#pink-pale);
+  --tint: url(#pink-tint);
+  mix-blend-mode: multiply;
+}
+
+.yellow {
+  --ink: var(--yellow);
+  --bare: white;
+  --surface: #ffdf94;
+  --pale: url(#yellow-pale);
+  --tint: url(#yellow-tint);
+  mix-blend-mode: multiply;
+}
+
+.blank { fill: var(--bare); stroke: none }
+.paper { fill: var(--surface) }
+.pale { fill: var(--pale) }
+.tint { fill: var(--tint) }
+.solid { fill: var(--ink) }
+.flat { fill: var(--ink); stroke: none }
+.unlined { stroke: none }
+.knockout { stroke: var(--bare); stroke-width: 1.2 }
+.thin { stroke-width: 1.3 }
+.thick { stroke-width: 4 }
+.dashed { stroke-dasharray: 4 5 }
+.faint { opacity: 0.35 }
+
+.wallpaper { stroke: none; opacity: 0.26 }
+.wallpaper.of-hall { fill: url(#paper-hall) }
+.wallpaper.of-kitchen { fill: url(#paper-kitchen) }
+.wallpaper.of-front_room { fill: url(#paper-front_room) }
+.wallpaper.of-landing { fill: url(#paper-landing) }
+.wallpaper.of-bathroom { fill: url(#paper-bathroom) }
+.wallpaper.of-bedroom { fill: url(#paper-bedroom) }
+
+/* A pattern stops working if its svg is `display: none`. */
+.screens { position: absolute; width: 0; height: 0 }
+
+.grainy { position: relative }
+
+.grainy::after {
+  content: "";
+  position: absolute;
+  inset: 0;
+  background: url(/grain.svg);
+  opacity: 0.8;
+  pointer-events: none;
+}
