@@ -2,7 +2,9 @@
 import ../art/outside { Car, Shell }
 import ../art/plan { corner, picture_height, picture_width }
 import ../art/rooms { Furniture, Walls }
+import ../art/trace { Trace }
 import ../rules/house { Room }
+import ../state
 
 pub view Picture() {
   <div class="picture grainy">
@@ -18,6 +20,7 @@ pub view Picture() {
           <g class="blue">
             <Walls room={room}/>
             <Furniture room={room}/>
+            for thing in room.things() { <Trace act={state.night.act(thing)}/> }
             <text class="room-name" x="12" y="19">{room.title}</text>
           </g>
         </g>
