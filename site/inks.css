@@ -68,3 +68,27 @@ svg :is(.blue, .pink, .yellow) {
   opacity: 0.8;
   pointer-events: none;
 }
+
+/* A plate lands askew, and slides home when it's right. No press is ever quite exact. */
+.plate {
+  translate: 13px -9px;
+  transition: translate 1.1s cubic-bezier(0.6, 0, 0.2, 1.25);
+  animation: land 1.1s cubic-bezier(0.6, 0, 0.2, 1.25);
+}
+
+.plate.yellow { translate: -8px -5px }
+.plate.in-register { translate: 1.2px -0.8px }
+
+@keyframes land {
+  from { translate: 24px -18px }
+}
+
+.glow {
+  transform-box: fill-box;
+  transform-origin: center;
+  animation: spread 1.2s 0.7s ease-out backwards;
+}
+
+@keyframes spread {
+  from { opacity: 0; scale: 0.5 }
+}

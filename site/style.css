@@ -13,12 +13,14 @@
   --pink-text: #bd0f6e;
   --yellow-text: #835400;
   --overprint: #1b1a6b;
+  --pink-light: #ff8fca;
   --pink-wash: #fbcbd9;
   --yellow-wash: #fbe0a0;
 
   --font-sans: "Iowan Old Style", "Palatino Linotype", Palatino, Georgia, "Liberation Serif", serif;
   --font-heading: var(--font-sans);
   --font-label: "Gill Sans", "Gill Sans MT", "Helvetica Neue", Arial, "Liberation Sans", sans-serif;
+  --label: 700 0.72rem / 1.3 var(--font-label);
   --font-size: 17px;
   --radius: 2px;
 }
@@ -54,4 +56,50 @@ h1 {
   font-weight: 700;
   line-height: 1.1;
   text-shadow: 0.09em 0.07em 0 color-mix(in srgb, var(--pink) 75%, transparent);
+}
+
+h2,
+p { margin: 0 }
+
+h2 { color: var(--blue-text); font-size: 1.5rem; font-style: italic; font-weight: 700; line-height: 1.12 }
+
+.label,
+.press,
+.quiet,
+summary {
+  font: var(--label);
+  letter-spacing: 0.1em;
+  text-transform: uppercase;
+}
+
+/* The button for whatever comes next. Its pink slides into register under the pointer. */
+.press {
+  flex: none;
+  align-self: start;
+  min-height: 2.2rem;
+  padding: 0 0.9rem;
+  border: 2px solid var(--blue);
+  background: var(--pink-light);
+  box-shadow: 4px 3px 0 var(--pink-light), inset 3px 2px 0 var(--paper);
+  color: var(--overprint);
+  transition: box-shadow 0.25s;
+}
+
+.press:hover { box-shadow: 0 0 0 var(--pink-light), inset 0 0 0 var(--paper) }
+
+.quiet {
+  min-height: 1.6rem;
+  padding: 0;
+  border: 0;
+  background: none;
+  box-shadow: none;
+  color: var(--blue-text);
+  text-decoration: underline 2px var(--pink);
+  text-underline-offset: 0.35em;
+}
+
+.quiet:hover:enabled { color: var(--pink-text) }
+
+@media (prefers-reduced-motion: reduce) {
+  * { animation: none !important; transition: none !important }
 }

@@ -1,4 +1,5 @@
 import ./art/screens { Screens }
+import ./views/notebook { Notebook }
 import ./views/picture { Picture }
 
 view Page() {
@@ -8,5 +9,6 @@ view Page() {
       <h1>"You Came In, and Then"</h1>
     </header>
     <Picture/>
+    <Notebook/>
   </main>
 }

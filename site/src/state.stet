@@ -1,5 +1,28 @@
-// What the page knows.
+// What the page knows. It keeps only the moves, and works out the game from them.
+import ./rules/game { Move, replay }
+import ./rules/house { Thing }
 import ./rules/mystery { Mystery }
+
+// The leaves of the notebook beside the picture.
+pub table Leaf | title: Str {
+  story        | "Your story"
+  close_up     | "Close up"
+}
+
+var moves: List<Move> = []
+pub var leaf = Leaf.story
+pub var examined = Thing.coat
 
 live mystery = Mystery(1)
 pub live night = @mystery.night
+pub live game = replay(@mystery, @moves)
+pub live account = @game.account
+
+pub fn play(move: Move) { @moves.push(move) }
+
+pub fn turn_to(chosen: Leaf) { @leaf = chosen }
+
+pub fn examine(thing: Thing) {
+  @examined = thing
+  @leaf = :close_up
+}

@@ -1,5 +1,5 @@
 // Where everything is in the picture, which shows the house with its front taken off.
-import ../rules/house { Room }
+import ../rules/house { Room, Thing }
 
 pub const picture_width = 1220
 pub const picture_height = 660
@@ -7,6 +7,9 @@ pub const room_width = 330
 pub const room_height = 240
 
 pub data Point { x: Int, y: Int }
+pub data Area { x: Int, y: Int, width: Int, height: Int }
+
+pub fn Area.middle(self) -> Point { Point { x: @x + @width / 2, y: @y + @height / 2 } }
 
 // A room's drawings are measured from its top left corner. Its wall meets its floor at y = 200.
 pub table corner(room: Room) -> Point {
@@ -16,4 +19,37 @@ pub table corner(room: Room) -> Point {
   :kitchen    => Point { x: 24, y: 386 }
   :hall       => Point { x: 366, y: 386 }
   :front_room => Point { x: 708, y: 386 }
+}
+
+fn within(room: Room, x: Int, y: Int, width: Int, height: Int) -> Area {
+  Area { x: corner(room).x + x, y: corner(room).y + y, width, height }
+}
+
+pub table thing_area(thing: Thing) -> Area {
+  :coat   => within(:hall, 20, 60, 82, 160)
+  :post   => within(:hall, 104, 60, 80, 160)
+  :tap    => within(:kitchen, 6, 76, 112, 120)
+  :cup    => within(:kitchen, 122, 84, 102, 124)
+  :chair  => within(:kitchen, 228, 44, 82, 168)
+  :record => within(:front_room, 20, 72, 106, 146)
+  :fire   => within(:front_room, 132, 96, 110, 122)
+  :fern   => within(:front_room, 246, 66, 78, 156)
+  :stairs => within(:landing, 186, 56, 124, 162)
+  :cat    => within(:landing, 22, 96, 106, 122)
+  :bath   => within(:bathroom, 10, 90, 170, 120)
+  :mirror => within(:bathroom, 200, 24, 106, 140)
+  :window => within(:bedroom, 20, 34, 104, 140)
+  :book   => within(:bedroom, 180, 92, 142, 120)
+}
+
+// The part of its room that's shown when a thing is looked at closely.
+pub fn close_up_of(thing: Thing) -> Area {
+  (width, height) = (300, 156)
+  (middle, room) = (thing_area(thing).middle(), corner(thing.room))
+  Area {
+    x: (middle.x - width / 2).clamp(room.x, room.x + room_width - width),
+    y: (middle.y - height / 2).clamp(room.y, room.y + room_height - height),
+    width,
+    height,
+  }
 }

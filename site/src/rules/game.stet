@@ -38,6 +38,12 @@ pub fn Game.new(take mystery: Mystery) -> Game {
   Game { mystery }
 }
 
+pub fn replay(take mystery: Mystery, moves: [Move]) -> Game {
+  var game = Game(mystery)
+  for move in moves { game.play(move) }
+  game
+}
+
 // A move that isn't allowed does nothing.
 pub fn Game.play(edit self, move: Move) {
   // No move changes what really happened.

@@ -1,30 +1,60 @@
-// The house, printed one ink over another.
+// The whole house, with a button over everything that can be touched.
 import ../art/outside { Car, Shell }
-import ../art/plan { corner, picture_height, picture_width }
-import ../art/rooms { Furniture, Walls }
-import ../art/trace { Trace }
-import ../rules/house { Room }
+import ../art/plan { Area, corner, picture_height, picture_width, room_height, thing_area }
+import ../rules/house { Room, Thing }
 import ../state
+import ./plates { RoomPrint }
 
 pub view Picture() {
-  <div class="picture grainy">
-    <svg
-      viewBox="0 0 {picture_width} {picture_height}"
-      role="img"
-      aria-label="The house this morning, with your car outside"
-    >
-      <Shell/>
-      <g class="blue"><Car/></g>
-      for room in Room.all {
-        <g transform="translate({corner(room).x} {corner(room).y})">
-          <g class="blue">
-            <Walls room={room}/>
-            <Furniture room={room}/>
-            for thing in room.things() { <Trace act={state.night.act(thing)}/> }
-            <text class="room-name" x="12" y="19">{room.title}</text>
-          </g>
-        </g>
-      }
-    </svg>
+  <div class="frame">
+    <div class="picture">
+      <div class="grainy"><Print/></div>
+      for thing in Thing.all if state.game.can_enter(thing.room) { <ThingButton thing={thing}/> }
+    </div>
   </div>
 }
+
+view Print() {
+  <svg
+    viewBox="0 0 {picture_width} {picture_height}"
+    role="img"
+    aria-label="The house this morning, with your car outside"
+  >
+    <Shell/>
+    <g class="blue"><Car/></g>
+    for room in Room.all {
+      <RoomPrint room={room}/>
+      <text class="room-name" x={corner(room).x + 12} y={corner(room).y + 19}>{room.title}</text>
+    }
+  </svg>
+}
+
+// It reaches down through the floor, where its label is.
+view ThingButton(thing: Thing) {
+  area = thing_area(thing)
+
+  <Hotspot
+    area={Area { ..area, height: corner(thing.room).y + room_height + 18 - area.y }}
+    class="thing is-{state.game.fit(thing).name}"
+    aria-label="Look at the {thing.name}"
+    aria-pressed={state.leaf == :close_up and state.examined == thing}
+    on.click={state.examine(thing)}
+  >
+    <span class="tag">{thing.name}</span>
+  </Hotspot>
+}
+
+view Hotspot(area: Area, children: view(), ...button) {
+  <button
+    class="plain hotspot"
+    style.left="{percent(area.x, picture_width)}%"
+    style.top="{percent(area.y, picture_height)}%"
+    style.width="{percent(area.width, picture_width)}%"
+    style.height="{percent(area.height, picture_height)}%"
+    ...
+  >
+    children()
+  </button>
+}
+
+fn percent(part: Int, whole: Int) -> F64 { 100.0 * F64(part) / F64(whole) }

@@ -1,0 +1,22 @@
+// What the page says about your account as you give it.
+import ../rules/game { Game }
+import ../rules/house { Thing }
+import ./acts { telling }
+import ./things { residue }
+
+// The time, given how many minutes it is until midnight.
+pub fn clock(minutes_left: Int) -> Text { "11:{60 - minutes_left}" }
+
+pub fn verdict(game: Game, thing: Thing) -> Text {
+  night = game.mystery.night
+  match game.fit(thing) {
+    :unexplained => ""
+    :disowned => "Somebody else, then. You have {thing.minutes.with_noun("minute", "minutes")} back, and they have a little more ink."
+    :wrong_way => "No. That would have left it some other way."
+    :unexplained_mark =>
+      "Yes, but not yet. Where would the {residue(night.mark_on(thing))} have come from?"
+    :after_a_gap => "Yes, but something is missing from earlier in the night."
+    :past_midnight => "It fits, but it runs past midnight, and by then you were asleep."
+    :in_register => telling(night.act(thing)).memory
+  }
+}

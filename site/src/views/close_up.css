@@ -1,0 +1,36 @@
+/* In a short window the picture gives way, so that the choices stay in sight. */
+.detail { flex: 0 1 11.5rem; min-height: 6rem; border: 2px solid var(--blue) }
+svg { position: absolute; width: 100%; height: 100% }
+
+header,
+footer { display: flex; align-items: baseline; justify-content: space-between; gap: 1rem }
+
+.choices { display: grid; gap: 0.35rem }
+
+.choice {
+  --wash: var(--pink-wash);
+  --chosen: var(--pink-light);
+  justify-content: start;
+  min-height: 2.1rem;
+  padding: 0.15rem 0.7rem;
+  border: 1.5px solid var(--blue);
+  background: none;
+  box-shadow: none;
+  color: var(--overprint);
+  font: italic 1.05rem var(--font-sans);
+  text-align: start;
+  white-space: normal;
+  transition: box-shadow 0.5s, background-color 0.2s;
+}
+
+.choice.theirs { --wash: var(--yellow-wash); --chosen: var(--yellow); border-style: dashed }
+.choice:hover { background: var(--wash) }
+.choice[aria-pressed="true"] { background: var(--chosen) }
+
+.choice.adrift[aria-pressed="true"] {
+  background: var(--wash);
+  box-shadow: 7px -4px 0 var(--wash), inset 7px -5px 0 var(--paper);
+}
+
+.verdict { flex: none; min-height: 2.7em }
+.remembered { color: var(--pink-text); font-style: italic }

@@ -1,0 +1,64 @@
+// One thing, its evidence, and what you can say about it.
+import ../art/plan { close_up_of }
+import ../prose/acts { telling }
+import ../prose/remarks { verdict }
+import ../prose/things { mark_sentence, scene }
+import ../rules/house { Act, Thing, Way }
+import ../state
+import ./plates { RoomPrint }
+
+pub view CloseUp(thing: Thing) {
+  crop = close_up_of(thing)
+
+  <div class="detail grainy">
+    <svg
+      viewBox="{crop.x} {crop.y} {crop.width} {crop.height}"
+      preserveAspectRatio="xMidYMid slice"
+      aria-hidden="true"
+    >
+      <RoomPrint room={thing.room}/>
+    </svg>
+  </div>
+  <header>
+    <h2>"The {thing.name}"</h2>
+    <span class="label cost">{thing.minutes.with_noun("minute", "minutes")}</span>
+  </header>
+  <p class="evidence">
+    "{scene(thing)} {telling(state.night.act(thing)).evidence} "
+    <b>{mark_sentence(state.night, thing)}</b>
+  </p>
+  <Recollect thing={thing}/>
+}
+
+view Recollect(thing: Thing) {
+  fit = state.game.fit(thing)
+
+  <div class="choices" role="group" aria-label="And then">
+    for way in Way.all {
+      act = Act { thing, way }
+      <button
+        class="choice"
+        class.adrift={fit != :in_register}
+        aria-pressed={state.account.recollection(thing) == act}
+        on.click={state.play(:recall(act))}
+      >
+        "I {telling(act).deed}"
+      </button>
+    }
+    <button
+      class="choice theirs"
+      aria-pressed={fit == :disowned}
+      on.click={state.play(:disown(thing))}
+    >
+      "That wasn’t me"
+    </button>
+  </div>
+  <p class="verdict" class.remembered={fit == :in_register} role="status">
+    {verdict(state.game, thing)}
+  </p>
+  if state.account.mentions(thing) {
+    <footer>
+      <button class="quiet" on.click={state.play(:take_back(thing))}>"Take it back"</button>
+    </footer>
+  }
+}

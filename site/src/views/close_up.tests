@@ -1,0 +1,39 @@
+import test_tabs { css, open_tab }
+
+with test_tabs
+
+test "a close-up gives the scene, the evidence, the mark and the minutes" {
+  tab = open_tab("/")
+  tab.click("Look at the post")
+  expect tab.texts(css(".cost")) == ["2 minutes"]
+  expect tab.has_text(css(".evidence"), "cling to any finger. One envelope has a ragged mouth")
+  expect tab.texts(css(".evidence b")) == ["On the top envelope, a tuft of wool."]
+}
+
+test "the pink shows what you said, and is in register only when that's right" {
+  tab = open_tab("/")
+  tab.click("Look around the hall")
+  tab.click("I hung up the coat")
+  expect tab.count(css(".picture .pink:not(.in-register) > [data-act='coat first']")) == 1
+  expect tab.is_visible("No. That would have left it some other way.")
+  tab.click("I went through the pockets")
+  expect tab.count(css(".picture .pink > [data-act]")) == 1
+  expect tab.count(css(".picture .pink.in-register > [data-act='coat third']")) == 1
+  expect tab.has_text(css(".verdict"), "Short stay, the ticket said.")
+  tab.click("Take it back")
+  expect tab.count(css(".picture .pink > [data-act]")) == 0
+}
+
+test "disowning prints a thing in yellow, and lets what followed it into register" {
+  tab = open_tab("/")
+  tab.click("Look at the post")
+  tab.click("I tore open a letter")
+  expect tab.is_visible("Yes, but not yet. Where would the wool have come from?")
+  tab.click("Look at the coat")
+  tab.click("That wasn’t me")
+  expect tab.count(css(".picture .yellow > [data-act='coat third']")) == 1
+  expect tab.count(css(".picture .pink.in-register > [data-act='post second']")) == 1
+  tab.click("Your story")
+  expect tab.texts(css(".recital")) == ["You came in, and then you tore open a letter, and then"]
+  expect tab.texts(css(".denial")) == ["The coat wasn’t you."]
+}

@@ -1,0 +1,25 @@
+// The column beside the picture.
+import widgets/tabs
+import ../state { Leaf }
+import ./close_up { CloseUp }
+import ./story { Story }
+
+pub view Notebook() {
+  <aside class="notebook">
+    <tabs.Tabs
+      id="leaves"
+      aria-label="Notebook"
+      items={Leaf.all}
+      selected={state.leaf}
+      on.select={state.turn_to(value)}
+    >
+      view label(leaf) { {leaf.title} }
+    </tabs.Tabs>
+    <tabs.Panel id="leaves" class="leaf">
+      match state.leaf {
+        :story => <Story/>
+        :close_up => <CloseUp thing={state.examined} key={state.examined}/>
+      }
+    </tabs.Panel>
+  </aside>
+}
