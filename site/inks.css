@@ -92,3 +92,14 @@ svg :is(.blue, .pink, .yellow) {
 @keyframes spread {
   from { opacity: 0; scale: 0.5 }
 }
+
+.front { transition: transform 0.7s ease-in-out }
+.front .pink .paper { fill: var(--pink); fill-opacity: 0.85; transition: fill-opacity 0.6s 0.8s }
+.ghostly .front .pink .paper { fill-opacity: 0 }
+.ghostly .blue { stroke-dasharray: 3 6 }
+.opening { stroke: none }
+.door .opening { fill: var(--bare) }
+.drawer .opening { fill: var(--ink) }
+.door.opened .opening { stroke: var(--ink) }
+.door.opened .front { transform: skewY(-24deg) scaleX(0.32) }
+.drawer.opened .front { transform: translate(-4px, 13px) scale(1.1) }

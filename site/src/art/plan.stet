@@ -1,5 +1,6 @@
 // Where everything is in the picture, which shows the house with its front taken off.
 import ../rules/house { Room, Thing }
+import ../rules/latch { Latch }
 
 pub const picture_width = 1220
 pub const picture_height = 660
@@ -40,6 +41,18 @@ pub table thing_area(thing: Thing) -> Area {
   :mirror => within(:bathroom, 200, 24, 106, 140)
   :window => within(:bedroom, 20, 34, 104, 140)
   :book   => within(:bedroom, 180, 92, 142, 120)
+}
+
+pub table latch_area(latch: Latch) -> Area {
+  :kitchen_door    => within(:hall, -25, 84, 38, 156)
+  :front_room_door => within(:hall, 317, 84, 38, 156)
+  :stair_gate      => within(:hall, 192, 146, 52, 58)
+  :bathroom_door   => within(:landing, -25, 84, 38, 156)
+  :bedroom_door    => within(:landing, 317, 84, 38, 156)
+  :kitchen_drawer  => within(:kitchen, 20, 165, 82, 24)
+  :sideboard       => within(:front_room, 30, 153, 80, 24)
+  :washstand       => within(:bathroom, 216, 153, 74, 24)
+  :bedside_drawer  => within(:bedroom, 131, 156, 38, 24)
 }
 
 // The part of its room that's shown when a thing is looked at closely.

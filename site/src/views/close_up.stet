@@ -5,6 +5,7 @@ import ../prose/remarks { verdict }
 import ../prose/things { mark_sentence, scene }
 import ../rules/house { Act, Thing, Way }
 import ../state
+import ./latches { Latches }
 import ./plates { RoomPrint }
 
 pub view CloseUp(thing: Thing) {
@@ -17,6 +18,7 @@ pub view CloseUp(thing: Thing) {
       aria-hidden="true"
     >
       <RoomPrint room={thing.room}/>
+      <Latches/>
     </svg>
   </div>
   <header>

@@ -2,6 +2,7 @@
 import widgets/tabs
 import ../state { Leaf }
 import ./close_up { CloseUp }
+import ./clues { Clues }
 import ./story { Story }
 
 pub view Notebook() {
@@ -19,6 +20,7 @@ pub view Notebook() {
       match state.leaf {
         :story => <Story/>
         :close_up => <CloseUp thing={state.examined} key={state.examined}/>
+        :clues => <Clues/>
       }
     </tabs.Panel>
   </aside>

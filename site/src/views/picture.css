@@ -9,6 +9,7 @@
   position: relative;
   width: min(100cqw, 100cqh * 1220 / 660);
   container-type: inline-size;
+  outline: none;
 }
 
 svg { display: block; width: 100%; overflow: visible }
@@ -60,4 +61,20 @@ svg { display: block; width: 100%; overflow: visible }
 
 :is(.is-wrong_way, .is-unexplained_mark, .is-after_a_gap, .is-past_midnight) .tag {
   box-shadow: 0.45em -0.35em 0 var(--pink);
+}
+
+.shut { fill: #79b4f4; mix-blend-mode: multiply }
+
+.latch { align-items: center }
+
+.latch .tag {
+  padding: 0.25em 0.6em;
+  background: var(--overprint);
+  color: white;
+  animation: beckon 1.4s ease-in-out infinite alternate;
+}
+
+@keyframes beckon {
+  from { rotate: -7deg }
+  to { rotate: 4deg }
 }

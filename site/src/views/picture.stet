@@ -1,15 +1,20 @@
 // The whole house, with a button over everything that can be touched.
 import ../art/outside { Car, Shell }
-import ../art/plan { Area, corner, picture_height, picture_width, room_height, thing_area }
+import ../art/plan {
+  Area, corner, picture_height, picture_width, room_height, thing_area, latch_area, room_width,
+}
 import ../rules/house { Room, Thing }
+import ../rules/latch { Latch }
 import ../state
+import ./latches { Latches }
 import ./plates { RoomPrint }
 
 pub view Picture() {
   <div class="frame">
-    <div class="picture">
+    <div class="picture" tabindex="-1">
       <div class="grainy"><Print/></div>
       for thing in Thing.all if state.game.can_enter(thing.room) { <ThingButton thing={thing}/> }
+      for latch in state.openable { <LatchButton latch={latch}/> }
     </div>
   </div>
 }
@@ -24,8 +29,18 @@ view Print() {
     <g class="blue"><Car/></g>
     for room in Room.all {
       <RoomPrint room={room}/>
+      if not state.game.can_enter(room) {
+        <rect
+          class="shut"
+          x={corner(room).x}
+          y={corner(room).y}
+          width={room_width}
+          height={room_height}
+        />
+      }
       <text class="room-name" x={corner(room).x + 12} y={corner(room).y + 19}>{room.title}</text>
     }
+    <Latches/>
   </svg>
 }
 
@@ -41,6 +56,17 @@ view ThingButton(thing: Thing) {
     on.click={state.examine(thing)}
   >
     <span class="tag">{thing.name}</span>
+  </Hotspot>
+}
+
+view LatchButton(latch: Latch) {
+  <Hotspot
+    area={latch_area(latch)}
+    class="latch"
+    aria-label="Pull open the {latch.title}"
+    on.click={state.open(latch)}
+  >
+    <span class="tag">"open"</span>
   </Hotspot>
 }
 

@@ -28,7 +28,7 @@ view Glow(thing: Thing) {
         class="glow pale unlined"
         cx={middle.x - corner(thing.room).x}
         cy={middle.y - corner(thing.room).y}
-        r="104"
+        r="84"
       />
     </g>
   }

@@ -1,0 +1,32 @@
+// Steps for page tests. They all play the first night, which is written out here by hand.
+import test_tabs { BrowserTab, css }
+
+pub const first_night = [
+  ("coat", "went through the pockets"),
+  ("post", "tore open a letter"),
+  ("fern", "walked into the fern"),
+  ("cup", "made tea and forgot it"),
+  ("record", "played a record out loud"),
+  ("tap", "put the flowers in water"),
+  ("chair", "stood on the chair"),
+  ("fire", "got the fire going"),
+  ("stairs", "went up and left the light on"),
+  ("cat", "dried the cat"),
+  ("bath", "lay in the empty bath"),
+  ("book", "put the book to bed"),
+  ("mirror", "covered the mirror"),
+  ("window", "opened the window"),
+]
+
+// Gives a true account of the night's first `count` acts, and opens whatever turns solid.
+pub fn tell(tab: BrowserTab, count: Int, denying: [Str] = []) {
+  for (thing, deed) in first_night[..count] {
+    say(tab, thing, if denying.has(thing) { "That wasn’t me" } else { "I {deed}" })
+    while tab.count(css(".latch")) > 0 { tab.click(css(".latch:last-child")) }
+  }
+}
+
+pub fn say(tab: BrowserTab, thing: Str, words: Str) {
+  tab.click("Look at the {thing}")
+  tab.click(words)
+}
