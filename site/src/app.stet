@@ -1,6 +1,7 @@
 import ./art/screens { Screens }
 import ./views/notebook { Notebook }
 import ./views/picture { Picture }
+import ./views/strip { Strip }
 
 view Page() {
   <main class="sheet light">
@@ -10,5 +11,6 @@ view Page() {
     </header>
     <Picture/>
     <Notebook/>
+    <Strip/>
   </main>
 }

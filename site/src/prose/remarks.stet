@@ -7,6 +7,12 @@ import ./things { residue }
 // The time, given how many minutes it is until midnight.
 pub fn clock(minutes_left: Int) -> Text { "11:{60 - minutes_left}" }
 
+pub fn tally(game: Game) -> Text {
+  (told, allowed) = (game.account.your_minutes(), game.mystery.night.minutes)
+  excess = if told > allowed { ", which is {told - allowed} too many" } else { "" }
+  "{told} of {allowed} minutes{excess}"
+}
+
 pub fn verdict(game: Game, thing: Thing) -> Text {
   night = game.mystery.night
   match game.fit(thing) {

@@ -61,6 +61,27 @@ view Recollect(thing: Thing) {
   if state.account.mentions(thing) {
     <footer>
       <button class="quiet" on.click={state.play(:take_back(thing))}>"Take it back"</button>
+      <Reorder thing={thing}/>
     </footer>
   }
+}
+
+view Reorder(thing: Thing) {
+  position = state.account.position(thing) else return
+  last = state.account.story.size - 1
+
+  <button
+    class="quiet earlier"
+    disabled={position == 0}
+    on.click={state.play(:reorder(thing, position - 1))}
+  >
+    "← Earlier"
+  </button>
+  <button
+    class="quiet"
+    disabled={position == last}
+    on.click={state.play(:reorder(thing, position + 1))}
+  >
+    "Later →"
+  </button>
 }

@@ -1,0 +1,78 @@
+// The minutes between coming in and midnight, and whose they are.
+import extra/sortable { Sortable }
+import ../prose/remarks { clock, tally }
+import ../rules/house { Thing, whole_night }
+import ../state
+
+pub view Strip() {
+  <section class="strip" aria-label="The minutes">
+    <div class="totals">
+      <p class="yours"><span class="label">"You"</span> <span>{tally(state.game)}</span></p>
+      <p class="theirs">
+        <span class="label">"Not you"</span>
+        <span>{state.account.their_minutes().with_noun("minute", "minutes")}</span>
+      </p>
+    </div>
+    <div class="scroller">
+      <div class="track" style.--minutes="{whole_night}">
+        <Ruler/>
+        <YourLane/>
+        <ul class="lane theirs" aria-label="What wasn’t you">
+          for thing in state.account.disowned { <li><Block thing={thing}/></li> }
+        </ul>
+      </div>
+    </div>
+  </section>
+}
+
+view Ruler() {
+  minutes = state.night.minutes
+
+  <div class="ruler">
+    for left in reverse 1..=minutes {
+      is_labelled = left == minutes or left % 5 == 0 and left < minutes - 1
+      <span class="tick label">
+        if is_labelled { <time>{clock(left)}</time> }
+      </span>
+    }
+    <span class="asleep label">"Midnight"</span>
+  </div>
+}
+
+// What's still unexplained queues up behind your story, since it's yours until you say otherwise.
+view YourLane() {
+  <div class="lane yours">
+    <Sortable
+      class="story"
+      items={state.account.story}
+      id={act => act.thing}
+      name={act => "the {act.thing.name}"}
+      label="What you did"
+      flow={:across}
+      on.move={state.play(:reorder(value.id, value.to.index))}
+    >
+      view row(act) { <Block thing={act.thing}/> }
+    </Sortable>
+    <ul class="unexplained" aria-label="Still unexplained">
+      for thing in Thing.all if not state.account.mentions(thing) {
+        <li><Block thing={thing}/></li>
+      }
+    </ul>
+  </div>
+}
+
+view Block(thing: Thing) {
+  is_known = state.game.can_enter(thing.room)
+
+  <button
+    class="plain block is-{state.game.fit(thing).name}"
+    style.--length="{thing.minutes}"
+    disabled={not is_known}
+    on.click={state.examine(thing)}
+  >
+    <b>
+      if is_known { {thing.name} } else { "?" }
+    </b>
+    <small>"{thing.minutes} min"</small>
+  </button>
+}

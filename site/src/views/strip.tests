@@ -1,0 +1,48 @@
+import test_tabs { css, open_tab }
+import ../player { say, tell }
+
+with test_tabs
+
+test "the strip starts when you came in, and doesn't name what's behind a shut door" {
+  tab = open_tab("/")
+  expect tab.count(css(".tick")) == 22
+  expect tab.texts(css(".tick time")) == ["11:38", "11:40", "11:45", "11:50", "11:55"]
+  expect tab.texts(css(".unexplained b")).join("") == "coatpost????????????"
+  expect tab.is_visible("0 of 22 minutes")
+}
+
+test "disowning gives the minutes back, and taking that back spends nothing" {
+  tab = open_tab("/")
+  tell(tab, 11)
+  expect tab.is_visible("26 of 22 minutes, which is 4 too many")
+  expect tab.texts(css(".story .is-past_midnight b")) == ["bath"]
+  say(tab, "cup", "That wasn’t me")
+  expect tab.texts(css(".totals span")) == ["You", "22 of 22 minutes", "Not you", "4 minutes"]
+  expect tab.count(css(".story .is-in_register")) == 10
+  expect tab.texts(css(".lane.theirs b")) == ["cup"]
+  tab.click("Take it back")
+  expect tab.texts(css(".totals span")) == ["You", "22 of 22 minutes", "Not you", "0 minutes"]
+  expect tab.texts(css(".unexplained b")) == ["cup", "mirror", "window", "book"]
+}
+
+test "a recollection can be moved earlier and later" {
+  tab = open_tab("/")
+  say(tab, "post", "I tore open a letter")
+  say(tab, "coat", "I went through the pockets")
+  expect tab.is_disabled("Later →")
+  tab.click("← Earlier")
+  expect tab.texts(css(".story .is-in_register b")) == ["coat", "post"]
+  tab.click("Later →")
+  expect tab.texts(css(".story b")) == ["post", "coat"]
+}
+
+test "a block can be dragged, and 22 minutes of blocks end at midnight" {
+  set_time_limit(120s)
+  tab = open_tab("/")
+  tab.resize(1440, 900)
+  tell(tab, 10)
+  (story, asleep) = (tab.bounding_box(css(".story")), tab.bounding_box(css(".asleep")))
+  expect (story.x + story.width - asleep.x).abs() < 1.0
+  tab.drag(css(".story b", text: "fern"), css(".story b", text: "coat"))
+  expect tab.texts(css(".story b"))[..4] == ["fern", "coat", "post", "cup"]
+}
