@@ -103,3 +103,16 @@ svg :is(.blue, .pink, .yellow) {
 .door.opened .opening { stroke: var(--ink) }
 .door.opened .front { transform: skewY(-24deg) scaleX(0.32) }
 .drawer.opened .front { transform: translate(-4px, 13px) scale(1.1) }
+
+/* The two trails run side by side, so that neither hides the other. */
+.walker.you { --ink: var(--pink); --screen: url(#your-ink); translate: 0 6px }
+.walker.them { --ink: #f7a400; --screen: url(#their-ink); translate: 0 -8px }
+.cutout { fill: var(--paper); stroke: var(--paper); stroke-width: 7; stroke-linejoin: round }
+.screened { fill: var(--screen) }
+.features { fill: none; stroke: var(--overprint); stroke-width: 1.5; stroke-linecap: round }
+.footprint { fill: var(--ink); animation: appear 0.3s backwards }
+.figure { animation: appear 0.9s 0.3s backwards }
+
+@keyframes appear {
+  from { opacity: 0 }
+}

@@ -37,6 +37,17 @@ view StreetLamp() {
   <path d="M1133 365a7 7 0 0 0 14 0"/>
 }
 
+// You remember a moon where the sun is, and rain under the street lamp.
+pub view LastNight() {
+  <g class="pink">
+    <path class="flat" d="M1146 52a40 40 0 1 0 28 60a34 34 0 0 1-28-60z"/>
+    <path class="pale unlined" d="M1126 366h28l42 150h-124z"/>
+    for drop in 0..22 {
+      <path d="M{1074 + drop * 47 % 130} {216 + drop * 13}l-5 14"/>
+    }
+  </g>
+}
+
 pub view Car() {
   <path class="solid" d="M1076 614h18v24h-18zM1168 614h18v24h-18z"/>
   <path

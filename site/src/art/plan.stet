@@ -66,3 +66,25 @@ pub fn close_up_of(thing: Thing) -> Area {
     height,
   }
 }
+
+pub fn on_floor(room: Room, x: Int) -> Point {
+  Point { x: corner(room).x + x, y: corner(room).y + 226 }
+}
+
+// Where someone stands to be beside a thing without hiding it.
+pub table standing_place(thing: Thing) -> Point {
+  :coat   => on_floor(:hall, 100)
+  :post   => on_floor(:hall, 184)
+  :tap    => on_floor(:kitchen, 118)
+  :cup    => on_floor(:kitchen, 228)
+  :chair  => on_floor(:kitchen, 304)
+  :record => on_floor(:front_room, 134)
+  :fire   => on_floor(:front_room, 240)
+  :fern   => on_floor(:front_room, 312)
+  :stairs => on_floor(:landing, 180)
+  :cat    => on_floor(:landing, 130)
+  :bath   => on_floor(:bathroom, 186)
+  :mirror => on_floor(:bathroom, 306)
+  :window => on_floor(:bedroom, 112)
+  :book   => on_floor(:bedroom, 194)
+}

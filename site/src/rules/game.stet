@@ -126,6 +126,15 @@ pub fn Game.do_they_have_keys(self) -> Bool { @account.disowned.has(@mystery.hid
 
 pub fn Game.retraced(self) -> List<Act> { @their_steps()[..@followed] }
 
+// Their trail follows the order of your denials, so that it doesn't give the true order away. It
+// straightens out as it's retraced.
+pub fn Game.their_trail(self) -> List<Thing> {
+  claim every thing: Thing { result.has(thing) == @account.disowned.has(thing) }
+
+  retraced = @retraced().map(act => act.thing)
+  retraced + @account.disowned.filter(thing => not retraced.has(thing))
+}
+
 pub fn Game.their_next_step(self) -> Act? { @their_steps().get(@followed) }
 
 fn Game.their_steps(self) -> List<Act> { steps_of_other(@mystery.night, @account) }

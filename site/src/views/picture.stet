@@ -1,5 +1,5 @@
 // The whole house, with a button over everything that can be touched.
-import ../art/outside { Car, Shell }
+import ../art/outside { Car, LastNight, Shell }
 import ../art/plan {
   Area, corner, picture_height, picture_width, room_height, thing_area, latch_area, room_width,
 }
@@ -8,6 +8,7 @@ import ../rules/latch { Latch }
 import ../state
 import ./latches { Latches }
 import ./plates { RoomPrint }
+import ./walkers { Walkers }
 
 pub view Picture() {
   <div class="frame">
@@ -27,6 +28,8 @@ view Print() {
   >
     <Shell/>
     <g class="blue"><Car/></g>
+    <LastNight/>
+    <g class="pink plate car" class.in-register={state.game.phase() == :found}><Car/></g>
     for room in Room.all {
       <RoomPrint room={room}/>
       if not state.game.can_enter(room) {
@@ -41,6 +44,7 @@ view Print() {
       <text class="room-name" x={corner(room).x + 12} y={corner(room).y + 19}>{room.title}</text>
     }
     <Latches/>
+    <Walkers/>
   </svg>
 }
 

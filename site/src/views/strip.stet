@@ -18,7 +18,7 @@ pub view Strip() {
         <Ruler/>
         <YourLane/>
         <ul class="lane theirs" aria-label="What wasn’t you">
-          for thing in state.account.disowned { <li><Block thing={thing}/></li> }
+          for thing in state.game.their_trail() { <li><Block thing={thing}/></li> }
         </ul>
       </div>
     </div>
