@@ -36,6 +36,7 @@ body {
   grid-template:
     "masthead panel" auto
     "picture panel" minmax(0, 1fr)
+    "caption panel" auto
     "strip strip" auto / minmax(0, 1fr) clamp(20rem, 27vw, 27rem);
   gap: 0.5rem 1.75rem;
   max-width: 120rem;

@@ -1,4 +1,5 @@
 import ./art/screens { Screens }
+import ./views/caption { Caption }
 import ./views/notebook { Notebook }
 import ./views/picture { Picture }
 import ./views/strip { Strip }
@@ -10,6 +11,7 @@ view Page() {
       <h1>"You Came In, and Then"</h1>
     </header>
     <Picture/>
+    <Caption/>
     <Notebook/>
     <Strip/>
   </main>

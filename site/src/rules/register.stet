@@ -38,7 +38,7 @@ pub fn fit(night: Night, account: Account, thing: Thing) -> Fit {
   }
 }
 
-fn is_told_before(account: Account, thing: Thing, position: Int) -> Bool {
+pub fn is_told_before(account: Account, thing: Thing, position: Int) -> Bool {
   account.disowned.has(thing) or account.story[..position].any(act => act.thing == thing)
 }
 

@@ -18,3 +18,11 @@ test "a door is solid only while its room is in register, and opening it lets yo
   expect tab.texts(css(".thing")) == ["coat", "post", "tap", "cup", "chair"]
   expect tab.count(css(".shut")) == 4
 }
+
+test "the caption offers each solid door in turn" {
+  tab = open_tab("/")
+  for thing in ["coat", "post"] { say(tab, thing, "That wasn’t me") }
+  tab.click("Open the kitchen door")
+  tab.click("Open the front room door")
+  expect tab.count(css(".caption button")) == 0 and tab.count(css(".thing")) == 8
+}

@@ -1,0 +1,13 @@
+.caption {
+  grid-area: caption;
+  display: flex;
+  align-items: center;
+  justify-content: space-between;
+  gap: 0.5rem 1.25rem;
+  min-height: 3rem;
+  outline: none;
+}
+
+p { color: var(--pink-text); font-size: clamp(1.05rem, 1.5vw, 1.3rem); font-style: italic; line-height: 1.15 }
+
+.press { align-self: center }
