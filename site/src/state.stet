@@ -19,6 +19,7 @@ live mystery = Mystery(1)
 pub live night = @mystery.night
 pub live game = replay(@mystery, @moves)
 pub live account = @game.account
+pub live phase = @game.phase()
 pub live openable = Latch.all.filter(latch => @game.can_open(latch))
 
 pub fn play(move: Move) { @moves.push(move) }
@@ -26,6 +27,16 @@ pub fn play(move: Move) { @moves.push(move) }
 pub fn open(latch: Latch) {
   play(:open(latch))
   if latch.holds is not none { @leaf = :clues }
+}
+
+pub fn search(thing: Thing) {
+  play(:search(thing))
+  @leaf = :clues
+}
+
+pub fn ask() {
+  play(:ask)
+  @leaf = :clues
 }
 
 pub fn turn_to(chosen: Leaf) { @leaf = chosen }

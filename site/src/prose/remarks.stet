@@ -1,6 +1,6 @@
 // What the page says about your account as you give it.
 import ../rules/game { Game }
-import ../rules/house { Thing }
+import ../rules/house { Act, Thing }
 import ./acts { telling }
 import ./things { residue }
 
@@ -25,4 +25,18 @@ pub fn verdict(game: Game, thing: Thing) -> Text {
     :past_midnight => "It fits, but it runs past midnight, and by then you were asleep."
     :in_register => telling(night.act(thing)).memory
   }
+}
+
+// Why this isn't the other figure's next step, or none if it is.
+pub fn stumble(game: Game, guess: Act) -> Str? {
+  step = try game.their_next_step()
+  if guess.thing != step.thing {
+    return "Not yet. The marks say that they went somewhere else first."
+  }
+
+  if guess.way != step.way {
+    return "They were here next, but that would have left it some other way."
+  }
+
+  none
 }

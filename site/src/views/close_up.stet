@@ -1,7 +1,7 @@
 // One thing, its evidence, and what you can say about it.
 import ../art/plan { close_up_of }
 import ../prose/acts { telling }
-import ../prose/remarks { verdict }
+import ../prose/remarks { stumble, verdict }
 import ../prose/things { mark_sentence, scene }
 import ../rules/house { Act, Thing, Way }
 import ../state
@@ -29,7 +29,50 @@ pub view CloseUp(thing: Thing) {
     "{scene(thing)} {telling(state.night.act(thing)).evidence} "
     <b>{mark_sentence(state.night, thing)}</b>
   </p>
-  <Recollect thing={thing}/>
+  if state.phase is :retracing | :asking and state.account.disowned.has(thing) {
+    <Retrace thing={thing}/>
+  } else {
+    <Recollect thing={thing}/>
+  }
+
+  if state.account.mentions(thing) {
+    <footer>
+      <button class="quiet" on.click={state.play(:take_back(thing))}>"Take it back"</button>
+      <Reorder thing={thing}/>
+    </footer>
+  }
+
+  if state.game.can_search(thing) {
+    <button class="press" on.click={state.search(thing)}>"Look for the keys here"</button>
+  }
+}
+
+view Retrace(thing: Thing) {
+  var objection: Text = ""
+
+  fn guess(act: Act) {
+    @objection = stumble(state.game, act) else ""
+    state.play(:follow(act))
+  }
+
+  live step = state.game.retraced().first_where(act => act.thing == thing)
+
+  <div class="choices" role="group" aria-label="And then">
+    for way in Way.all {
+      act = Act { thing, way }
+      <button
+        class="choice theirs"
+        aria-pressed={@step == act}
+        disabled={@step is not none and @step != act}
+        on.click={guess(act)}
+      >
+        "They {telling(act).deed}"
+      </button>
+    }
+  </div>
+  <p class="verdict" role="status">
+    if @step is none { {@objection} } else { "Yes. It’s just how you would have done it." }
+  </p>
 }
 
 view Recollect(thing: Thing) {
@@ -58,12 +101,6 @@ view Recollect(thing: Thing) {
   <p class="verdict" class.remembered={fit == :in_register} role="status">
     {verdict(state.game, thing)}
   </p>
-  if state.account.mentions(thing) {
-    <footer>
-      <button class="quiet" on.click={state.play(:take_back(thing))}>"Take it back"</button>
-      <Reorder thing={thing}/>
-    </footer>
-  }
 }
 
 view Reorder(thing: Thing) {

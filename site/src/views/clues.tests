@@ -1,5 +1,5 @@
 import test_tabs { css, open_tab }
-import ../player { tell }
+import ../player { say, tell }
 
 with test_tabs
 
@@ -16,4 +16,36 @@ test "a drawer gives up its clue only once it's open" {
     "Don’t bother with the kitchen. They aren’t there.",
     "They’re with something that came earlier than the fire.",
   ]
+}
+
+test "a wrong place is crossed off, and the search waits while the account is incomplete" {
+  tab = open_tab("/")
+  tell(tab, 14, denying: ["bath", "book", "mirror", "window"])
+  say(tab, "cat", "Look for the keys here")
+  expect tab.is_visible("You look under the cat. Nothing.") and tab.is_disabled("Search the cat")
+  say(tab, "book", "Take it back")
+  expect not tab.is_visible("Look for the keys here")
+  tab.click("That wasn’t me")
+  tab.click("Go over the clues")
+  expect tab.count(css(".places button:disabled")) == 1
+}
+
+test "keys that were disowned have to be followed" {
+  tab = open_tab("/")
+  tell(tab, 14, denying: ["cup", "record", "fire"])
+  tab.click("Search the record")
+  tab.click("Pick up their trail")
+  tab.click("They played a record out loud")
+  expect tab.has_text(css(".verdict"), "they went somewhere else first")
+  say(tab, "cup", "They made tea for two")
+  expect tab.has_text(css(".verdict"), "that would have left it some other way")
+  tab.double_click("They made tea and forgot it")
+  expect tab.is_visible("They made tea and forgot it. And then?")
+  expect tab.attribute(css(".picture .yellow.in-register > g"), "data-act") == "cup first"
+  say(tab, "record", "They played a record out loud")
+  expect not tab.is_visible("Ask them for the keys")
+  say(tab, "fire", "They got the fire going")
+  expect tab.count(css(".car.in-register")) == 0
+  tab.click("Ask them for the keys")
+  expect tab.count(css(".car.in-register")) == 1
 }

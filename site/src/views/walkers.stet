@@ -2,8 +2,12 @@
 import ../art/figure { Figure }
 import ../art/plan { Point, on_floor, standing_place, thing_area }
 import ../art/trail { footprints }
+import ../rules/game { Game }
 import ../rules/house { Thing, whole_night }
 import ../state
+
+// `facing` is 1 for right and -1 for left.
+data Pose { place: Point, facing: Int }
 
 pub view Walkers() {
   their_ink = F64(state.account.their_minutes()) / F64(whole_night)
@@ -13,12 +17,14 @@ pub view Walkers() {
   <g class="walker them">
     <Trail stops={theirs}/>
     if theirs.last() is some(thing) {
-      <Standing beside={thing}><Figure screen="their-ink" ink={their_ink}/></Standing>
+      <Standing pose={beside(thing)}><Figure screen="their-ink" ink={their_ink}/></Standing>
     }
   </g>
   <g class="walker you">
     <Trail stops={yours}/>
-    <Standing beside={yours.last()}><Figure screen="your-ink" ink={1.0 - their_ink}/></Standing>
+    <Standing pose={your_pose(state.game)}>
+      <Figure screen="your-ink" ink={1.0 - their_ink}/>
+    </Standing>
   </g>
 }
 
@@ -35,16 +41,26 @@ view Trail(stops: [Thing]) {
   }
 }
 
-// Until you've recalled something, you're waiting in the hall.
-view Standing(beside: Thing?, children: view()) {
-  place = beside.map(standing_place) else on_floor(:hall, 280)
-  faces_right = beside is some(thing) and thing_area(thing).middle().x > place.x
-
+view Standing(pose: Pose, children: view()) {
   <g
     class="figure"
-    key={beside}
-    transform="translate({place.x} {place.y}) scale({if faces_right { 1 } else { -1 }} 1)"
+    key={pose}
+    transform="translate({pose.place.x} {pose.place.y}) scale({pose.facing} 1)"
   >
     children()
   </g>
+}
+
+fn beside(thing: Thing) -> Pose {
+  place = standing_place(thing)
+  Pose { place, facing: if thing_area(thing).middle().x > place.x { 1 } else { -1 } }
+}
+
+// You wait in the hall, then follow your own story, then theirs, and end up face to face.
+fn your_pose(game: Game) -> Pose {
+  latest = (game.retraced().last() else game.account.story.last())
+    else return Pose { place: on_floor(:hall, 280), facing: -1 }
+  pose = beside(latest.thing)
+  if game.their_trail().last() != latest.thing { return pose }
+  Pose { place: Point { ..pose.place, x: pose.place.x + 54 * pose.facing }, facing: -pose.facing }
 }
