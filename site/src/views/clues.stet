@@ -1,9 +1,11 @@
 // What's known about the keys.
 import ../prose/clues { discovery, meaning }
 import ../prose/finds { search_report }
+import ../rules/ending { ending_of }
 import ../rules/house { Thing }
 import ../rules/latch { Latch }
 import ../state
+import ./farewell { Farewell }
 
 pub view Clues() {
   match state.phase {
@@ -18,7 +20,8 @@ pub view Clues() {
       <Drawers/>
       <Search/>
     }
-    :retracing | :asking | :found => <Gone/>
+    :retracing | :asking => <Gone/>
+    :found => if ending_of(state.game) is some(ending) { <Farewell ending={ending}/> }
   }
 }
 

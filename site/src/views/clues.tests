@@ -48,4 +48,5 @@ test "keys that were disowned have to be followed" {
   expect tab.count(css(".car.in-register")) == 0
   tab.click("Ask them for the keys")
   expect tab.count(css(".car.in-register")) == 1
+  expect tab.texts(css("h2")) == ["Still Warm"]
 }

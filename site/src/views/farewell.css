@@ -1,0 +1,6 @@
+.departure { flex: 0 1 11rem; min-height: 6rem }
+.departure :global(svg) { position: absolute; width: 100%; height: 100% }
+
+h2 { font-size: 1.9rem }
+
+.reckoning { color: var(--pink-text); font-style: italic }
