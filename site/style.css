@@ -48,17 +48,6 @@ body {
   color: var(--blue-text);
 }
 
-.masthead { grid-area: masthead }
-
-h1 {
-  color: var(--blue);
-  font-size: clamp(1.75rem, 3.2vw, 3rem);
-  font-style: italic;
-  font-weight: 700;
-  line-height: 1.1;
-  text-shadow: 0.09em 0.07em 0 color-mix(in srgb, var(--pink) 75%, transparent);
-}
-
 h2,
 p { margin: 0 }
 
@@ -100,6 +89,13 @@ summary {
 }
 
 .quiet:hover:enabled { color: var(--pink-text) }
+
+dialog {
+  border: 2px solid var(--blue);
+  background: var(--paper);
+  box-shadow: 9px 7px 0 var(--pink);
+  color: var(--blue-text);
+}
 
 @media (prefers-reduced-motion: reduce) {
   * { animation: none !important; transition: none !important }

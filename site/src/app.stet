@@ -1,15 +1,17 @@
+import site
 import ./art/screens { Screens }
 import ./views/caption { Caption }
+import ./views/masthead { Masthead }
 import ./views/notebook { Notebook }
 import ./views/picture { Picture }
 import ./views/strip { Strip }
 
+const config = site.Config { base: "./" }
+
 view Page() {
   <main class="sheet light">
     <Screens/>
-    <header class="masthead">
-      <h1>"You Came In, and Then"</h1>
-    </header>
+    <Masthead/>
     <Picture/>
     <Caption/>
     <Notebook/>

@@ -1,8 +1,13 @@
 // What the page knows. It keeps only the moves, and works out the game from them.
+import router
+import storage
+import ./rules/ending { ending_of }
 import ./rules/game { Move, replay }
 import ./rules/house { Thing }
 import ./rules/latch { Latch }
 import ./rules/mystery { Mystery }
+import ./rules/night { Seed, last_seed }
+import ./rules/shelf { Shelf }
 
 // The leaves of the notebook beside the picture.
 pub table Leaf | title: Str {
@@ -11,18 +16,55 @@ pub table Leaf | title: Str {
   clues        | "The keys"
 }
 
-var moves: List<Move> = []
 pub var leaf = Leaf.story
-pub var examined = Thing.coat
+var picked = Thing.coat
 
-live mystery = Mystery(1)
+live saved = storage.slot("you-came-in", Shelf {})
+live linked_seed = Seed.of(router.query("night")?.to_int() else 0)
+pub live seed = @linked_seed else @saved.value.latest
+pub live moves: List<Move> = @saved.value.moves.get(@seed) else []
+pub live endings_seen = @saved.value.endings
+
+live mystery = Mystery(@seed)
 pub live night = @mystery.night
 pub live game = replay(@mystery, @moves)
 pub live account = @game.account
 pub live phase = @game.phase()
 pub live openable = Latch.all.filter(latch => @game.can_open(latch))
 
-pub fn play(move: Move) { @moves.push(move) }
+// A door can shut on what was picked, when the night changes or is forgotten.
+pub live examined = if @game.can_enter(@picked.room) { @picked } else { Thing.coat }
+
+// The address always names the night, so that it can be shared, and so that playing a different
+// night in another tab doesn't change this one.
+task name_the_night {
+  run while @linked_seed is none
+
+  router.replace("?night={@seed}")
+}
+
+task open_each_night_at_its_story {
+  restart on @seed
+
+  @leaf = :story
+}
+
+pub fn visit(chosen: Seed) { router.push("?night={chosen}") }
+
+pub fn visit_another() { visit((@seed + Random.below(last_seed - 1)) % last_seed + 1) }
+
+pub fn forget(chosen: Seed) {
+  @saved.change(shelf => shelf.forget(chosen))
+  @leaf = :story
+}
+
+pub fn play(move: Move) {
+  var after = copy @game
+  after.play(move)
+  if after == @game { return }
+  (played, reached) = (@seed, ending_of(after))
+  @saved.change(shelf => shelf.record(played, move, reached))
+}
 
 pub fn open(latch: Latch) {
   play(:open(latch))
@@ -42,6 +84,6 @@ pub fn ask() {
 pub fn turn_to(chosen: Leaf) { @leaf = chosen }
 
 pub fn examine(thing: Thing) {
-  @examined = thing
+  @picked = thing
   @leaf = :close_up
 }

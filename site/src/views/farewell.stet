@@ -14,4 +14,8 @@ pub view Farewell(ending: Ending) {
     {last_words(ending)}
   </p>
   <p class="reckoning">{reckoning(state.game)}</p>
+  <footer>
+    <button class="press" on.click={state.visit_another()}>"Lose them again"</button>
+    <span class="label">"{state.endings_seen.size} of {Ending.all.size} endings found"</span>
+  </footer>
 }

@@ -11,6 +11,7 @@ test "finding the keys ends the morning, and even then a recollection can be tak
   expect tab.texts(css("h2")) == ["Where You Left Them"]
   expect tab.is_visible("You look inside a record sleeve. There they are.")
   expect tab.is_visible("You kept 21 minutes, gave away 12, and looked in 2 places.")
+  expect tab.is_visible("1 of 6 endings found")
   say(tab, "record", "Take it back")
   expect tab.count(css(".car.in-register")) == 0
   tab.click("That wasn’t me")

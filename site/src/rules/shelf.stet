@@ -1,0 +1,33 @@
+// What's kept between visits. Games are saved as moves and replayed, so even a save that was
+// edited by hand can't break a rule.
+import json { Json }
+import ./ending { Ending }
+import ./game { Move }
+import ./night { Seed }
+
+pub data Shelf { latest: Seed = 1, moves: Map<Int, List<Move>> = Map(), endings: List<Ending> = [] }
+
+Shelf is Json
+
+pub fn Shelf.record(edit self, seed: Seed, move: Move, reached: Ending?) {
+  claim every other: Int {
+    other == seed or @moves.get(other) == (old @moves).get(other)
+  }
+
+  claim every ending: Ending {
+    @endings.has(ending) == ((old @endings).has(ending) or reached == ending)
+  }
+
+  @latest = seed
+  @moves.get_or_insert(seed, []).push(move)
+  if reached is some(ending) and not @endings.has(ending) { @endings.push(ending) }
+}
+
+pub fn Shelf.forget(edit self, seed: Seed) {
+  claim not @moves.has(seed) and @endings == old @endings
+  claim every other: Int {
+    other == seed or @moves.get(other) == (old @moves).get(other)
+  }
+
+  _ = @moves.swap_remove(seed)
+}

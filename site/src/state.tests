@@ -1,0 +1,72 @@
+import test_tabs { css, open_blank_tab, open_tab }
+import ./player { say, tell }
+
+with test_tabs
+
+test "a morning survives a reload" {
+  tab = open_tab("/")
+  tell(tab, 4, denying: ["fern"])
+  tab.reload()
+  expect tab.texts(css(".story .is-in_register b")) == ["coat", "post", "cup"]
+  expect tab.texts(css(".lane.theirs b")) == ["fern"] and tab.count(css(".thing")) == 8
+}
+
+test "each night has its own address and its own story" {
+  tab = open_tab("/")
+  tell(tab, 4)
+  tab.type("Night no.", "2")
+  tab.click("Go")
+  expect tab.address() == "/?night=2" and tab.is_visible("0 of 19 minutes")
+  expect tab.has_text(css(".leaf"), "You came in at 11:41")
+  tab.click("Close up")
+  expect tab.texts(css("h2")) == ["The coat"]
+  tab.back()
+  expect tab.value("Night no.") == "1" and tab.is_visible("8 of 22 minutes")
+  tab.click("Another night")
+  expect tab.value("Night no.") != "1" and tab.count(css(".story b")) == 0
+}
+
+test "a night that doesn't exist gives way to the one that was last played" {
+  tab = open_tab("/?night=7")
+  say(tab, "coat", "That wasn’t me")
+  wrong = each("0", "10000", "soon", "")
+  tab.visit("/?night={wrong}")
+  expect tab.address() == "/?night=7"
+  tab.type("Night no.", wrong)
+  tab.press("enter")
+  expect tab.address() == "/?night=7"
+}
+
+test "beginning again asks first, and shuts the doors in every tab" {
+  (tab, other) = (open_tab("/"), open_tab("/"))
+  tell(other, 4)
+  tab.click("Begin again")
+  tab.click("Cancel")
+  expect tab.is_visible("8 of 22 minutes")
+  tab.click("Begin again")
+  tab.click("Forget it")
+  expect tab.is_visible("0 of 22 minutes") and tab.is_disabled("Begin again")
+  expect other.texts(css("h2")) == ["The coat"]
+}
+
+test "two tabs can play different nights at once" {
+  (tab, other) = (open_tab("/"), open_tab("/?night=2"))
+  say(tab, "coat", "That wasn’t me")
+  say(other, "post", "That wasn’t me")
+  say(tab, "post", "I sorted the post")
+  expect tab.texts(css(".lane.theirs b")) == ["coat"] and tab.is_visible("2 of 22 minutes")
+  expect other.texts(css(".lane.theirs b")) == ["post"] and other.is_visible("0 of 19 minutes")
+}
+
+test "the game can be played with a damaged save, or with no room to save" {
+  tab = open_blank_tab()
+  if each(true, false) {
+    tab.store(:local, "you-came-in", "not json")
+  } else {
+    tab.set_storage_full(true)
+  }
+
+  tab.visit("/")
+  tell(tab, 3)
+  expect tab.is_visible("4 of 22 minutes")
+}

@@ -1,0 +1,34 @@
+import widgets/dialog
+import ../rules/night { Seed, last_seed }
+import ../state
+
+pub view Masthead() {
+  <header class="masthead">
+    <h1 class.in-register={state.phase == :found}>"You Came In, and Then"</h1>
+    <NightPicker key={state.seed}/>
+    <button class="quiet" on.click={state.visit_another()}>"Another night"</button>
+    <button class="quiet" disabled={state.moves.is_empty()} on.click={await confirm_forgetting()}>
+      "Begin again"
+    </button>
+    <dialog.ConfirmDialog/>
+  </header>
+}
+
+view NightPicker() {
+  var chosen: Seed? = state.seed
+
+  <form on.submit={if @chosen is some(seed) { state.visit(seed) }}>
+    <label class="label">
+      "Night no." <input inputmode="numeric" required value={edit @chosen}/>
+    </label>
+    if @chosen != state.seed { <button class="quiet">"Go"</button> }
+  </form>
+}
+
+fn confirm_forgetting() {
+  seed = state.seed
+  detail = "The doors will shut, and your story will be blank. The night itself stays the same."
+  if await dialog.confirm("Forget night {seed}?", detail: detail, accept: "Forget it") {
+    state.forget(seed)
+  }
+}
