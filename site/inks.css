@@ -42,6 +42,8 @@ svg :is(.blue, .pink, .yellow) {
 .flat { fill: var(--ink); stroke: none }
 .unlined { stroke: none }
 .knockout { stroke: var(--bare); stroke-width: 1.2 }
+.missing * { fill: var(--bare); stroke: var(--bare) }
+.missing .thick { fill: none }
 .thin { stroke-width: 1.3 }
 .thick { stroke-width: 4 }
 .dashed { stroke-dasharray: 4 5 }

@@ -5,12 +5,13 @@ import ./views/masthead { Masthead }
 import ./views/notebook { Notebook }
 import ./views/picture { Picture }
 import ./views/strip { Strip }
+import ./state
 
 const config = site.Config { base: "./" }
 
 view Page() {
   <main class="sheet light">
-    <Screens/>
+    <Screens their_ink={state.their_ink}/>
     <Masthead/>
     <Picture/>
     <Caption/>

@@ -3,7 +3,7 @@ import router
 import storage
 import ./rules/ending { ending_of }
 import ./rules/game { Move, replay }
-import ./rules/house { Thing }
+import ./rules/house { Act, Thing, whole_night }
 import ./rules/latch { Latch }
 import ./rules/mystery { Mystery }
 import ./rules/night { Seed, last_seed }
@@ -29,6 +29,7 @@ live mystery = Mystery(@seed)
 pub live night = @mystery.night
 pub live game = replay(@mystery, @moves)
 pub live account = @game.account
+pub live their_ink = F64(@account.their_minutes()) / F64(whole_night)
 pub live phase = @game.phase()
 pub live openable = Latch.all.filter(latch => @game.can_open(latch))
 
@@ -74,6 +75,11 @@ pub fn open(latch: Latch) {
 pub fn search(thing: Thing) {
   play(:search(thing))
   @leaf = :clues
+}
+
+pub fn follow(act: Act) {
+  play(:follow(act))
+  if @phase == :asking { @leaf = :clues }
 }
 
 pub fn ask() {

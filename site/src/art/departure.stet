@@ -1,4 +1,4 @@
-// The last picture: the keys, and the car with whoever is leaving in it.
+// The last pictures: the keys, and the car with whoever is leaving in it.
 import ../rules/ending { Ending }
 import ./outside { Car }
 
@@ -22,6 +22,15 @@ pub view Departure(ending: Ending) {
     </g>
     <Occupant x={if ending == :passenger { 1150 } else { 1112 }} color="var(--pink)"/>
     if ending == :passenger { <Occupant x={1112} color="var(--yellow)"/> }
+  </svg>
+}
+
+pub view MissingKeys() {
+  <svg viewBox="827 505 310 140" role="img" aria-label="A gap in the ink, the shape of your keys">
+    <g class="blue">
+      <ellipse class="solid" cx="982" cy="575" rx="92" ry="66"/>
+      <g class="missing"><Keys/></g>
+    </g>
   </svg>
 }
 

@@ -67,6 +67,9 @@ pub fn close_up_of(thing: Thing) -> Area {
   }
 }
 
+// The whole width of a room, at the height where people are.
+pub fn eye_level(room: Room) -> Area { within(room, 0, 40, room_width, 190) }
+
 pub fn on_floor(room: Room, x: Int) -> Point {
   Point { x: corner(room).x + x, y: corner(room).y + 226 }
 }

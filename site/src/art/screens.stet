@@ -1,5 +1,7 @@
+import ./figure { FigureScreen }
+
 // The halftone screens and wallpapers that inks.css fills shapes with. A page draws them once.
-pub view Screens() {
+pub view Screens(their_ink: F64) {
   <svg class="screens" aria-hidden="true">
     <defs>
       <g class="blue">
@@ -10,10 +12,12 @@ pub view Screens() {
       <g class="pink">
         <Halftone id="pink-pale" radius={0.95}/>
         <Halftone id="pink-tint" radius={1.7}/>
+        <FigureScreen id="your-ink" ink={1.0 - their_ink}/>
       </g>
       <g class="yellow">
         <Halftone id="yellow-pale" radius={1.3}/>
         <Halftone id="yellow-tint" radius={1.9}/>
+        <FigureScreen id="their-ink" ink={their_ink}/>
       </g>
     </defs>
   </svg>

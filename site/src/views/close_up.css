@@ -1,7 +1,3 @@
-/* In a short window the picture gives way, so that the choices stay in sight. */
-.detail { flex: 0 1 11.5rem; min-height: 6rem; border: 2px solid var(--blue) }
-svg { position: absolute; width: 100%; height: 100% }
-
 header,
 footer { display: flex; align-items: baseline; justify-content: space-between; gap: 1rem }
 

@@ -5,22 +5,10 @@ import ../prose/remarks { stumble, verdict }
 import ../prose/things { mark_sentence, scene }
 import ../rules/house { Act, Thing, Way }
 import ../state
-import ./latches { Latches }
-import ./plates { RoomPrint }
+import ./detail { Detail }
 
 pub view CloseUp(thing: Thing) {
-  crop = close_up_of(thing)
-
-  <div class="detail grainy">
-    <svg
-      viewBox="{crop.x} {crop.y} {crop.width} {crop.height}"
-      preserveAspectRatio="xMidYMid slice"
-      aria-hidden="true"
-    >
-      <RoomPrint room={thing.room}/>
-      <Latches/>
-    </svg>
-  </div>
+  <Detail crop={close_up_of(thing)} room={thing.room}/>
   <header>
     <h2>"The {thing.name}"</h2>
     <span class="label cost">{thing.minutes.with_noun("minute", "minutes")}</span>
@@ -52,7 +40,7 @@ view Retrace(thing: Thing) {
 
   fn guess(act: Act) {
     @objection = stumble(state.game, act) else ""
-    state.play(:follow(act))
+    state.follow(act)
   }
 
   live step = state.game.retraced().first_where(act => act.thing == thing)

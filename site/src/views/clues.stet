@@ -5,7 +5,7 @@ import ../rules/ending { ending_of }
 import ../rules/house { Thing }
 import ../rules/latch { Latch }
 import ../state
-import ./farewell { Farewell }
+import ./farewell { Farewell, Gone, Meeting }
 
 pub view Clues() {
   match state.phase {
@@ -20,7 +20,8 @@ pub view Clues() {
       <Drawers/>
       <Search/>
     }
-    :retracing | :asking => <Gone/>
+    :retracing => <Gone/>
+    :asking => <Meeting/>
     :found => if ending_of(state.game) is some(ending) { <Farewell ending={ending}/> }
   }
 }
@@ -41,19 +42,6 @@ view Search() {
   <p class="report" role="status">
     if state.game.searched.last() is some(thing) { {search_report(state.game, thing)} }
   </p>
-}
-
-view Gone() {
-  place = state.game.mystery.hiding_place
-
-  <h2>"They were here."</h2>
-  <p class="report">{search_report(state.game, place)}</p>
-  <p>
-    "So it was somebody else who had them last. To ask for them back, retrace that person’s steps: "
-    "visit each thing in yellow, in the order that the marks give, and say what they did there."
-  </p>
-  <p>"Or you could find the minutes, and admit that the {place.name} was you."</p>
-  <button class="press" on.click={state.examine(place)}>"Pick up their trail"</button>
 }
 
 view Drawers() {

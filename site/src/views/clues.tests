@@ -46,7 +46,9 @@ test "keys that were disowned have to be followed" {
   expect not tab.is_visible("Ask them for the keys")
   say(tab, "fire", "They got the fire going")
   expect tab.count(css(".car.in-register")) == 0
-  tab.click("Ask them for the keys")
+  expect tab.has_text(css(".leaf"), "in the front room")
+    and tab.has_text(css(".leaf"), "of 11 minutes")
+  tab.click(each("Ask them for the keys", "“Have you seen my keys?”"))
   expect tab.count(css(".car.in-register")) == 1
   expect tab.texts(css("h2")) == ["Still Warm"]
 }

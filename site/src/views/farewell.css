@@ -1,5 +1,5 @@
-.departure { flex: 0 1 11rem; min-height: 6rem }
-.departure :global(svg) { position: absolute; width: 100%; height: 100% }
+.vignette { flex: 0 1 11rem; min-height: 6rem }
+.vignette :global(svg) { position: absolute; width: 100%; height: 100% }
 
 h2 { font-size: 1.9rem }
 

@@ -1,11 +1,40 @@
-import ../art/departure { Departure }
+// The last scenes, from the gap where the keys were to the drive away.
+import ../art/departure { Departure, MissingKeys }
+import ../art/plan { eye_level }
 import ../prose/endings { last_words, reckoning, title }
 import ../prose/finds { search_report }
 import ../rules/ending { Ending }
 import ../state
+import ./detail { Detail }
+
+pub view Gone() {
+  place = state.game.mystery.hiding_place
+
+  <div class="vignette grainy"><MissingKeys/></div>
+  <h2>"The keys were here."</h2>
+  <p class="report">{search_report(state.game, place)}</p>
+  <p>
+    "Visit each thing in yellow, in the order that the marks give, and say what they did there. "
+    "Or find the minutes, and admit that the {place.name} was you."
+  </p>
+  <button class="press" on.click={state.examine(place)}>"Pick up their trail"</button>
+}
+
+pub view Meeting() {
+  room = state.game.their_trail().last()?.room else return
+
+  <Detail crop={eye_level(room)} room={room} shows_walkers/>
+  <h2>"Oh. Hello."</h2>
+  <p>
+    "They’re in the {room.title}, where you left them. They’re just your height. "
+    "They’re made of {state.account.their_minutes()} minutes that you didn’t want, "
+    "and they don’t seem to hold it against you."
+  </p>
+  <button class="press" on.click={state.ask()}>"“Have you seen my keys?”"</button>
+}
 
 pub view Farewell(ending: Ending) {
-  <div class="departure grainy"><Departure ending={ending}/></div>
+  <div class="vignette grainy"><Departure ending={ending}/></div>
   <h2>{title(ending)}</h2>
   <p class="last-words">
     if not state.game.do_they_have_keys() {

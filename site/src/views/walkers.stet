@@ -10,20 +10,19 @@ import ../state
 data Pose { place: Point, facing: Int }
 
 pub view Walkers() {
-  their_ink = F64(state.account.their_minutes()) / F64(whole_night)
   theirs = state.game.their_trail()
   yours = state.account.story.map(act => act.thing)
 
   <g class="walker them">
     <Trail stops={theirs}/>
     if theirs.last() is some(thing) {
-      <Standing pose={beside(thing)}><Figure screen="their-ink" ink={their_ink}/></Standing>
+      <Standing pose={beside(thing)}><Figure ink={state.their_ink}/></Standing>
     }
   </g>
   <g class="walker you">
     <Trail stops={yours}/>
     <Standing pose={your_pose(state.game)}>
-      <Figure screen="your-ink" ink={1.0 - their_ink}/>
+      <Figure ink={1.0 - state.their_ink}/>
     </Standing>
   </g>
 }
