@@ -21,9 +21,12 @@
   --font-heading: var(--font-sans);
   --font-label: "Gill Sans", "Gill Sans MT", "Helvetica Neue", Arial, "Liberation Sans", sans-serif;
   --label: 700 0.72rem / 1.3 var(--font-label);
-  --font-size: 17px;
+  --font-size: 1.0625rem;
   --radius: 2px;
 }
+
+/* On a large screen, the words grow with the picture. */
+html { font-size: clamp(100%, min(1.05vw, 1.9vh), 150%) }
 
 html,
 body {
@@ -99,4 +102,14 @@ dialog {
 
 @media (prefers-reduced-motion: reduce) {
   * { animation: none !important; transition: none !important }
+}
+
+/* On a phone or an upright tablet, the page scrolls under the picture. */
+@media (max-width: 56rem) {
+  .sheet {
+    display: flex;
+    flex-direction: column;
+    height: auto;
+    padding: 0.75rem;
+  }
 }

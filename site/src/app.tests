@@ -1,4 +1,4 @@
-import test_tabs { css, open_tab }
+import test_tabs { css, open_blank_tab, open_tab }
 
 with test_tabs
 
@@ -14,4 +14,16 @@ test "the blue plate shows the true night" {
   for act in ["coat third", "post second", "cup first", "window first"] {
     expect tab.count(css(".picture .blue [data-act='{act}']")) == 1
   }
+}
+
+test "it fits a phone, and can be played by touch" {
+  set_time_limit(120s)
+  tab = open_blank_tab()
+  tab.add_touch_screen()
+  tab.resize(360, 740)
+  tab.visit("/")
+  tab.tap("Look at the coat")
+  tab.tap("I went through the pockets")
+  expect tab.is_visible("1 of 22 minutes")
+  expect not tab.overflows_horizontally(css("html"))
 }

@@ -11,3 +11,7 @@
 p { color: var(--pink-text); font-size: clamp(1.05rem, 1.5vw, 1.3rem); font-style: italic; line-height: 1.15 }
 
 .press { align-self: center }
+
+@media (max-width: 36rem) {
+  .press { max-width: 8.5rem; padding: 0.2rem 0.5rem; white-space: normal }
+}

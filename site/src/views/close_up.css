@@ -31,3 +31,7 @@ footer { display: flex; align-items: baseline; justify-content: space-between; g
 .verdict { flex: none; min-height: 2.7em }
 .remembered { color: var(--pink-text); font-style: italic }
 .earlier { margin-left: auto }
+
+@media (pointer: coarse) {
+  .choice { min-height: 2.5rem }
+}

@@ -26,3 +26,13 @@ input {
   font: 700 1rem var(--font-sans);
   text-align: center;
 }
+
+@media (max-width: 70rem) {
+  .masthead { column-gap: 0.8rem }
+  .label,
+  .quiet { letter-spacing: 0.02em }
+}
+
+@media (max-width: 44rem) {
+  h1 { width: 100% }
+}

@@ -40,3 +40,7 @@
   overflow-y: auto;
   line-height: 1.33;
 }
+
+@media (max-width: 56rem) {
+  .notebook :global([role="tab"]) { min-height: 2.5rem }
+}

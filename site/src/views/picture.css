@@ -14,17 +14,6 @@
 
 svg { display: block; width: 100%; overflow: visible }
 
-.room-name {
-  fill: var(--blue-text);
-  stroke: var(--paper);
-  stroke-width: 6;
-  stroke-linejoin: round;
-  paint-order: stroke;
-  font: 700 12px var(--font-label);
-  letter-spacing: 0.16em;
-  text-transform: uppercase;
-}
-
 .hotspot {
   position: absolute;
   display: flex;
@@ -55,6 +44,8 @@ svg { display: block; width: 100%; overflow: visible }
   white-space: nowrap;
 }
 
+.room-name { position: absolute; padding: 0.2em 0.7em; background: none }
+
 .is-unexplained .tag::after { content: "?" }
 .is-in_register .tag { background: var(--pink-light) }
 .is-disowned .tag { background: var(--yellow) }
@@ -77,4 +68,26 @@ svg { display: block; width: 100%; overflow: visible }
 @keyframes beckon {
   from { rotate: -7deg }
   to { rotate: 4deg }
+}
+
+@container (max-width: 44rem) {
+  .tag { padding: 0 0.2em; font-size: max(9px, 1.5cqw); letter-spacing: 0; text-transform: none }
+}
+
+/* The street is cropped off, to give the rooms the whole width. */
+@media (max-width: 56rem) {
+  .frame {
+    display: block;
+    place-items: start;
+    margin: 0 -0.75rem;
+    overflow: clip;
+    background: var(--paper);
+    container-type: normal;
+  }
+
+  .picture { width: calc(100% * 1220 / 1061) }
+}
+
+@media (max-width: 56rem) and (orientation: portrait) {
+  .frame { position: sticky; top: -10vw; z-index: 2 }
 }

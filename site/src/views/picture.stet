@@ -14,6 +14,7 @@ pub view Picture() {
   <div class="frame">
     <div class="picture" tabindex="-1">
       <div class="grainy"><Print/></div>
+      for room in Room.all { <RoomName room={room}/> }
       for thing in Thing.all if state.game.can_enter(thing.room) { <ThingButton thing={thing}/> }
       for latch in state.openable { <LatchButton latch={latch}/> }
     </div>
@@ -41,11 +42,21 @@ view Print() {
           height={room_height}
         />
       }
-      <text class="room-name" x={corner(room).x + 12} y={corner(room).y + 19}>{room.title}</text>
     }
     <Latches/>
     <Walkers/>
   </svg>
+}
+
+// It's laid over the grain, which would eat such small print.
+view RoomName(room: Room) {
+  <span
+    class="tag room-name"
+    style.left="{percent(corner(room).x, picture_width)}%"
+    style.top="{percent(corner(room).y + 5, picture_height)}%"
+  >
+    {room.title}
+  </span>
 }
 
 // It reaches down through the floor, where its label is.

@@ -14,8 +14,7 @@
 .totals .yours { grid-row: 2; color: var(--pink-text) }
 .totals .theirs { grid-row: 3; color: var(--yellow-text) }
 
-.scroller { overflow-x: auto; overflow-y: hidden }
-.track { position: relative; min-width: 62rem; container-type: inline-size }
+.track { position: relative; container-type: inline-size }
 .track > * { --minute: calc(100cqw / var(--minutes)) }
 
 .ruler { display: flex; border-bottom: 1.5px solid var(--blue) }
@@ -33,7 +32,7 @@
 .asleep::before {
   content: "";
   position: absolute;
-  inset: 0 0 -6rem -1px;
+  inset: 0 0 -5.9rem -1px;
   z-index: 1;
   border-left: 3px solid var(--overprint);
   background: repeating-linear-gradient(125deg, #1660b02b 0 1.5px, transparent 1.5px 7px);
@@ -97,4 +96,22 @@
   margin: 0;
   padding: 0;
   color: var(--overprint);
+}
+
+/* Where a minute is too narrow for a word, the words stand on end, like the spines of books. */
+@container (max-width: 64rem) {
+  .block small { display: none }
+  .block.brief b { writing-mode: vertical-rl; font-size: 0.6rem; line-height: 1 }
+}
+
+@container (max-width: 44rem) {
+  .block,
+  .block.brief b { font-size: 0.55rem; border-width: 1px }
+  .block b { writing-mode: vertical-rl; line-height: 1 }
+  .tick:nth-child(n + 2):nth-child(-n + 5) time { display: none }
+}
+
+@media (max-width: 56rem) {
+  .strip { display: block }
+  .totals { display: flex; gap: 2rem; margin-bottom: 0.5rem }
 }

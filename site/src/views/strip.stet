@@ -13,14 +13,12 @@ pub view Strip() {
         <span>{state.account.their_minutes().with_noun("minute", "minutes")}</span>
       </p>
     </div>
-    <div class="scroller">
-      <div class="track" style.--minutes="{whole_night}">
-        <Ruler/>
-        <YourLane/>
-        <ul class="lane theirs" aria-label="What wasn’t you">
-          for thing in state.game.their_trail() { <li><Block thing={thing}/></li> }
-        </ul>
-      </div>
+    <div class="track" style.--minutes="{whole_night}">
+      <Ruler/>
+      <YourLane/>
+      <ul class="lane theirs" aria-label="What wasn’t you">
+        for thing in state.game.their_trail() { <li><Block thing={thing}/></li> }
+      </ul>
     </div>
   </section>
 }
@@ -66,6 +64,7 @@ view Block(thing: Thing) {
 
   <button
     class="plain block is-{state.game.fit(thing).name}"
+    class.brief={thing.minutes == 1}
     style.--length="{thing.minutes}"
     disabled={not is_known}
     on.click={state.examine(thing)}
