@@ -100,6 +100,8 @@ dialog {
   color: var(--blue-text);
 }
 
+dialog p { margin-top: 0.5rem; color: inherit }
+
 @media (prefers-reduced-motion: reduce) {
   * { animation: none !important; transition: none !important }
 }

@@ -6,7 +6,7 @@ import ./rules/game { Move, replay }
 import ./rules/house { Act, Thing, whole_night }
 import ./rules/latch { Latch }
 import ./rules/mystery { Mystery }
-import ./rules/night { Seed, last_seed }
+import ./rules/night { Seed, last_seed, seed_from }
 import ./rules/shelf { Shelf }
 
 // The leaves of the notebook beside the picture.
@@ -20,7 +20,7 @@ pub var leaf = Leaf.story
 var picked = Thing.coat
 
 live saved = storage.slot("you-came-in", Shelf {})
-live linked_seed = Seed.of(router.query("night")?.to_int() else 0)
+live linked_seed = seed_from(router.query("night") else "")
 pub live seed = @linked_seed else @saved.value.latest
 pub live moves: List<Move> = @saved.value.moves.get(@seed) else []
 pub live endings_seen = @saved.value.endings

@@ -34,6 +34,8 @@ test "a night that doesn't exist gives way to the one that was last played" {
   expect tab.address() == "/?night=7"
   tab.type("Night no.", wrong)
   tab.press("enter")
+  tab.click("Look at the post")
+  expect tab.is_visible("Choose from 1 to 9999.") and tab.value("Night no.") == wrong
   expect tab.address() == "/?night=7"
 }
 

@@ -4,7 +4,9 @@ import ./house { Act, Thing, Way }
 
 pub const last_seed = 9999
 
-pub type Seed = Int where 1 <= it <= last_seed, "Choose a night from 1 to 9999."
+pub type Seed = Int where 1 <= it <= last_seed
+
+pub fn seed_from(text: Str) -> Seed? { Seed.of(try text.trim().to_int()) }
 
 // The time between coming in and falling asleep at midnight. It's always too short for all that
 // was done, so something has to be disowned.

@@ -1,5 +1,5 @@
 import widgets/dialog
-import ../rules/night { Seed, last_seed }
+import ../rules/night { last_seed, seed_from }
 import ../state
 
 pub view Masthead() {
@@ -7,7 +7,7 @@ pub view Masthead() {
     <h1 class.in-register={state.phase == :found}>"You Came In, and Then"</h1>
     <NightPicker key={state.seed}/>
     <button class="quiet" on.click={state.visit_another()}>"Another night"</button>
-    <button class="quiet" disabled={state.moves.is_empty()} on.click={await confirm_forgetting()}>
+    <button class="quiet" disabled={state.moves.is_empty()} on.click={confirm_forgetting()}>
       "Begin again"
     </button>
     <dialog.ConfirmDialog/>
@@ -15,17 +15,22 @@ pub view Masthead() {
 }
 
 view NightPicker() {
-  var chosen: Seed? = state.seed
+  var typed = "{state.seed}"
+  live chosen = seed_from(@typed)
 
   <form on.submit={if @chosen is some(seed) { state.visit(seed) }}>
-    <label class="label">
-      "Night no." <input inputmode="numeric" required value={edit @chosen}/>
-    </label>
-    if @chosen != state.seed { <button class="quiet">"Go"</button> }
+    <label class="label">"Night no." <input inputmode="numeric" value={edit @typed}/></label>
+    if @chosen is none {
+      <small role="alert">"Choose from 1 to {last_seed}."</small>
+    } else if @chosen != state.seed {
+      <button class="quiet">"Go"</button>
+    }
   </form>
 }
 
-fn confirm_forgetting() {
+action confirm_forgetting() {
+  skip if running
+
   seed = state.seed
   detail = "The doors will shut, and your story will be blank. The night itself stays the same."
   if await dialog.confirm("Forget night {seed}?", detail: detail, accept: "Forget it") {
