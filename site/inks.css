@@ -103,6 +103,7 @@ svg :is(.blue, .pink, .yellow) {
 .door .opening { fill: var(--bare) }
 .drawer .opening { fill: var(--ink) }
 .door.opened .opening { stroke: var(--ink) }
+[data-latch="stair_gate"] .opening { display: none }
 .door.opened .front { transform: skewY(-24deg) scaleX(0.32) }
 .drawer.opened .front { transform: translate(-4px, 13px) scale(1.1) }
 
@@ -113,6 +114,8 @@ svg :is(.blue, .pink, .yellow) {
 .screened { fill: var(--screen) }
 .features { fill: none; stroke: var(--overprint); stroke-width: 1.5; stroke-linecap: round }
 .footprint { fill: var(--ink); animation: appear 0.3s backwards }
+.footprint.faint { opacity: 0.5 }
+.them .figure { translate: 0 10px }
 .figure { animation: appear 0.9s 0.3s backwards }
 
 @keyframes appear {

@@ -57,7 +57,7 @@ pub table latch_area(latch: Latch) -> Area {
 
 // The part of its room that's shown when a thing is looked at closely.
 pub fn close_up_of(thing: Thing) -> Area {
-  (width, height) = (300, 156)
+  (width, height) = (300, 180)
   (middle, room) = (thing_area(thing).middle(), corner(thing.room))
   Area {
     x: (middle.x - width / 2).clamp(room.x, room.x + room_width - width),

@@ -1,3 +1,5 @@
+.blinker { fill: var(--paper); opacity: 0.62 }
+
 header,
 footer { display: flex; align-items: baseline; justify-content: space-between; gap: 1rem }
 

@@ -1,5 +1,5 @@
 // One thing, its evidence, and what you can say about it.
-import ../art/plan { close_up_of }
+import ../art/plan { Area, close_up_of, picture_height, picture_width, thing_area }
 import ../prose/acts { telling }
 import ../prose/remarks { stumble, verdict }
 import ../prose/things { mark_sentence, scene }
@@ -8,7 +8,7 @@ import ../state
 import ./detail { Detail }
 
 pub view CloseUp(thing: Thing) {
-  <Detail crop={close_up_of(thing)} room={thing.room}/>
+  <Detail crop={close_up_of(thing)} room={thing.room}><Blinkers area={thing_area(thing)}/></Detail>
   <header>
     <h2>"The {thing.name}"</h2>
     <span class="label cost">{thing.minutes.with_noun("minute", "minutes")}</span>
@@ -33,6 +33,12 @@ pub view CloseUp(thing: Thing) {
   if state.game.can_search(thing) {
     <button class="press" on.click={state.search(thing)}>"Look for the keys here"</button>
   }
+}
+
+// Fades what's on either side of a thing, so that it's clear which one is meant.
+view Blinkers(area: Area) {
+  <rect class="blinker" width={area.x - 6} height={picture_height}/>
+  <rect class="blinker" x={area.x + area.width + 6} width={picture_width} height={picture_height}/>
 }
 
 view Retrace(thing: Thing) {

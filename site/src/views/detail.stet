@@ -2,10 +2,9 @@ import ../art/plan { Area }
 import ../rules/house { Room }
 import ./latches { Latches }
 import ./plates { RoomPrint }
-import ./walkers { Walkers }
 
-// Part of a room, enlarged. The figures are usually left out, since they'd hide the evidence.
-pub view Detail(crop: Area, room: Room, shows_walkers: Bool = false) {
+// Part of a room, enlarged, with its children drawn over it.
+pub view Detail(crop: Area, room: Room, children: view()) {
   <div class="detail grainy">
     <svg
       viewBox="{crop.x} {crop.y} {crop.width} {crop.height}"
@@ -14,7 +13,7 @@ pub view Detail(crop: Area, room: Room, shows_walkers: Bool = false) {
     >
       <RoomPrint room={room}/>
       <Latches/>
-      if shows_walkers { <Walkers/> }
+      children()
     </svg>
   </div>
 }

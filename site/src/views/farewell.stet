@@ -6,6 +6,7 @@ import ../prose/finds { search_report }
 import ../rules/ending { Ending }
 import ../state
 import ./detail { Detail }
+import ./walkers { Walkers }
 
 pub view Gone() {
   place = state.game.mystery.hiding_place
@@ -23,7 +24,7 @@ pub view Gone() {
 pub view Meeting() {
   room = state.game.their_trail().last()?.room else return
 
-  <Detail crop={eye_level(room)} room={room} shows_walkers/>
+  <Detail crop={eye_level(room)} room={room}><Walkers/></Detail>
   <h2>"Oh. Hello."</h2>
   <p>
     "They’re in the {room.title}, where you left them. They’re just your height. "
