@@ -6,7 +6,7 @@ pub table nook(thing: Thing) -> Str {
   :coat   => "in the lining of the coat"
   :post   => "under the doormat"
   :tap    => "in the soap dish by the tap"
-  :cup    => "in the sugar, under the rim of the saucer"
+  :cup    => "under the rim of the saucer"
   :chair  => "in the straw of the chair"
   :record => "inside a record sleeve"
   :fire   => "behind a candle on the mantelpiece"

@@ -27,7 +27,7 @@ pub view Clues() {
 }
 
 view Search() {
-  <h3 class="label">"Where will you look?"</h3>
+  <h3 class="label">"Where will you look for the keys?"</h3>
   <div class="places">
     for thing in Thing.all {
       <button

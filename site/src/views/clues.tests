@@ -8,13 +8,13 @@ test "a drawer gives up its clue only once it's open" {
   tab.click("The keys")
   expect tab.count(css(".clues b")) == 0
   tell(tab, 7)
-  expect tab.texts(css(".clues b")) == ["They’re with something that took 3 or 4 minutes."]
+  expect tab.texts(css(".clues b")) == ["They’re with a thing that took 3 or 4 minutes."]
   tell(tab, 14, denying: ["bath", "book", "mirror", "window"])
   expect tab.texts(css(".clues b")) == [
-    "They’re with something that took 3 or 4 minutes.",
-    "They’re with something that came later than the coat.",
-    "Don’t bother with the kitchen. They aren’t there.",
-    "They’re with something that came earlier than the fire.",
+    "They’re with a thing that took 3 or 4 minutes.",
+    "They’re still jingling after the coat.",
+    "They aren’t in the kitchen.",
+    "They were put down before the fire.",
   ]
 }
 
