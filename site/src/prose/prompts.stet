@@ -27,16 +27,16 @@ fn remembering(game: Game) -> Text {
   } else if told != due {
     "It’s too soon for the {told.name}. Take it back, and look for {residue(night.mark_on(due))}."
   } else if game.fit(told) == :wrong_way {
-    "The {told.name} won’t line up. Look again at how it was left."
+    "The {told.name} won’t line up. Look again at the evidence."
   } else {
-    "The {told.name} takes you past midnight. Some of this can’t have been you."
+    "You’d still be at the {told.name} after midnight. Some of this can’t have been you."
   }
 }
 
 fn onward(game: Game, latest: Thing?) -> Text {
   thing = latest else return "You came in with rain on your hands. What did you touch first?"
   if game.account.disowned.has(thing) {
-    return "Someone left the {thing.name} with {residue(thing)} on their hands. So, oddly, did you. And then?"
+    return "Whoever was at the {thing.name} got {residue(thing)} on their hands. So, oddly, did you. And then?"
   }
 
   deed = telling(game.mystery.night.act(thing)).deed

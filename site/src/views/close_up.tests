@@ -35,5 +35,5 @@ test "disowning prints a thing in yellow, and lets what followed it into registe
   expect tab.count(css(".picture .pink.in-register > [data-act='post second']")) == 1
   tab.click("Your story")
   expect tab.texts(css(".recital")) == ["You came in, and then you tore open a letter, and then"]
-  expect tab.texts(css(".denial")) == ["The coat wasn’t you."]
+  expect tab.texts(css(".denial")) == ["It wasn’t you at the coat."]
 }

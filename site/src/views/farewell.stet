@@ -16,7 +16,7 @@ pub view Gone() {
   <p class="report">{search_report(state.game, place)}</p>
   <p>
     "Visit each thing in yellow, in the order that the marks give, and say what they did there. "
-    "Or find the minutes, and admit that the {place.name} was you."
+    "Or find the minutes, and admit that it was you at the {place.name}."
   </p>
   <button class="press" on.click={state.examine(place)}>"Pick up their trail"</button>
 }

@@ -51,7 +51,7 @@ view Recital() {
   </p>
   if not state.account.disowned.is_empty() {
     <p class="denial">
-      for thing in state.account.disowned { <mark>"The {thing.name} wasn’t you."</mark> " " }
+      for thing in state.account.disowned { <mark>"It wasn’t you at the {thing.name}."</mark> " " }
     </p>
   }
   <details><summary>"How to play"</summary><Inks/></details>
