@@ -106,6 +106,11 @@ dialog p { margin-top: 0.5rem; color: inherit }
   * { animation: none !important; transition: none !important }
 }
 
+/* In a short window the picture can't use the width, so the notebook does. */
+@media (min-width: 75rem) and (max-height: 46rem) {
+  .sheet { grid-template-columns: minmax(0, 1fr) 34vw; padding-block: 0.6rem }
+}
+
 /* On a phone or an upright tablet, the page scrolls under the picture. */
 @media (max-width: 56rem) {
   .sheet {

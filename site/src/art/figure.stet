@@ -8,7 +8,7 @@ const details = "M-5-122l7 18l3-18M2-104v64M-12-104l-3 34l7-3M-12-136q12 1 19-10
 pub view Figure(ink: F64) {
   <path class="cutout" d="{legs}{coat}{head}" opacity={min(1.0, 0.45 + 0.9 * ink)}/>
   <path class="screened" d="{legs}{coat}{head}"/>
-  <path class="features" d="{legs}{coat}{head}{details}" opacity={min(1.0, 0.1 + 1.8 * ink)}/>
+  <path class="features" d="{legs}{coat}{head}{details}" opacity={min(1.0, 0.3 + 1.4 * ink)}/>
 }
 
 // The halftone that a figure is filled with. More ink swells its dots until they meet.

@@ -32,8 +32,14 @@ footer { display: flex; align-items: baseline; justify-content: space-between; g
 
 .verdict { flex: none; min-height: 2.7em }
 .remembered { color: var(--pink-text); font-style: italic }
+.look-here { position: absolute; top: 1.2rem; right: 1.2rem }
 .earlier { margin-left: auto }
 
 @media (pointer: coarse) {
   .choice { min-height: 2.5rem }
+}
+
+@media (min-width: 75rem) and (max-height: 46rem) {
+  .choices { grid-template-columns: 1fr 1fr }
+  .choice { font-size: 1rem }
 }

@@ -23,15 +23,19 @@ pub view CloseUp(thing: Thing) {
     <Recollect thing={thing}/>
   }
 
-  if state.account.mentions(thing) {
-    <footer>
-      <button class="quiet" on.click={state.play(:take_back(thing))}>"Take it back"</button>
-      <Reorder thing={thing}/>
-    </footer>
-  }
-
+  // This is always drawn, so that the choices don't shift under the pointer when one is made.
+  <footer>
+    <button
+      class="quiet"
+      disabled={not state.account.mentions(thing)}
+      on.click={state.play(:take_back(thing))}
+    >
+      "Take it back"
+    </button>
+    <Reorder thing={thing}/>
+  </footer>
   if state.game.can_search(thing) {
-    <button class="press" on.click={state.search(thing)}>"Look for the keys here"</button>
+    <button class="press look-here" on.click={state.search(thing)}>"Look for the keys here"</button>
   }
 }
 

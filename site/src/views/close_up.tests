@@ -37,3 +37,15 @@ test "disowning prints a thing in yellow, and lets what followed it into registe
   expect tab.texts(css(".recital")) == ["You came in, and then you tore open a letter, and then"]
   expect tab.texts(css(".denial")) == ["It wasn’t you at the coat."]
 }
+
+test "in a short window the choices hold still, and taking back is in sight" {
+  set_time_limit(120s)
+  tab = open_tab("/")
+  tab.resize(1366, 650)
+  tab.click("Look at the coat")
+  before = tab.bounding_box("I let the coat fall")
+  tab.click("That wasn’t me")
+  expect (tab.bounding_box("I let the coat fall").y - before.y).abs() < 1.0
+  take_back = tab.bounding_box("Take it back")
+  expect take_back.y + take_back.height < tab.bounding_box(css(".strip")).y
+}

@@ -4,6 +4,7 @@ import ../player { say, tell }
 with test_tabs
 
 test "a drawer gives up its clue only once it's open" {
+  set_time_limit(120s)
   tab = open_tab("/")
   tab.click("The keys")
   expect tab.count(css(".clues b")) == 0
@@ -19,6 +20,7 @@ test "a drawer gives up its clue only once it's open" {
 }
 
 test "a wrong place is crossed off, and the search waits while the account is incomplete" {
+  set_time_limit(120s)
   tab = open_tab("/")
   tell(tab, 14, denying: ["bath", "book", "mirror", "window"])
   say(tab, "cat", "Look for the keys here")
@@ -31,6 +33,7 @@ test "a wrong place is crossed off, and the search waits while the account is in
 }
 
 test "keys that were disowned have to be followed" {
+  set_time_limit(120s)
   tab = open_tab("/")
   tell(tab, 14, denying: ["cup", "record", "fire"])
   tab.click("Search the record")

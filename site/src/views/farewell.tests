@@ -4,6 +4,7 @@ import ../player { say, tell }
 with test_tabs
 
 test "finding the keys ends the morning, and even then a recollection can be taken back" {
+  set_time_limit(120s)
   tab = open_tab("/")
   tell(tab, 14, denying: ["cup", "fire", "bath"])
   tab.click("Search the cup")

@@ -1,4 +1,7 @@
-.masthead { grid-area: masthead; display: flex; flex-wrap: wrap; align-items: center; gap: 0.4rem 1.25rem }
+.masthead { grid-area: masthead }
+
+.masthead,
+nav { display: flex; flex-wrap: wrap; align-items: center; gap: 0.4rem 1.25rem }
 
 h1 {
   margin: 0 auto 0 0;
@@ -27,8 +30,8 @@ input {
   text-align: center;
 }
 
-@media (max-width: 70rem) {
-  .masthead { column-gap: 0.8rem }
+@media (max-width: 90rem) {
+  nav { column-gap: 0.8rem }
   .label,
   .quiet { letter-spacing: 0.02em }
 }

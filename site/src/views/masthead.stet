@@ -5,11 +5,13 @@ import ../state
 pub view Masthead() {
   <header class="masthead">
     <h1 class.in-register={state.phase == :found}>"You Came In, and Then"</h1>
-    <NightPicker key={state.seed}/>
-    <button class="quiet" on.click={state.visit_another()}>"Another night"</button>
-    <button class="quiet" disabled={state.moves.is_empty()} on.click={confirm_forgetting()}>
-      "Begin again"
-    </button>
+    <nav aria-label="Nights">
+      <NightPicker key={state.seed}/>
+      <button class="quiet" on.click={state.visit_another()}>"Another night"</button>
+      <button class="quiet" disabled={state.moves.is_empty()} on.click={confirm_forgetting()}>
+        "Begin again"
+      </button>
+    </nav>
     <dialog.ConfirmDialog/>
   </header>
 }

@@ -32,6 +32,7 @@
 
 /* The padding leaves room for focus rings and offset inks, which scrolling would clip. */
 .leaf {
+  position: relative;
   display: flex;
   flex-direction: column;
   gap: 0.6rem;
