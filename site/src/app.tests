@@ -1,4 +1,5 @@
 import test_tabs { css, open_blank_tab, open_tab }
+import ./player { tell }
 
 with test_tabs
 
@@ -26,4 +27,11 @@ test "it fits a phone, and can be played by touch" {
   tab.tap("I went through the pockets")
   expect tab.is_visible("1 of 22 minutes")
   expect not tab.overflows_horizontally(css("html"))
+}
+
+test "clicking about at random never breaks the page" {
+  set_time_limit(120s)
+  tab = open_tab("/")
+  tell(tab, each(0, 14), denying: ["cup", "record", "fire"])
+  tab.run_random_steps(40)
 }

@@ -54,6 +54,10 @@ pub fn Game.play(edit self, move: Move) {
     (old @account).disowned.has(thing) or move == :disown(thing)
   }
 
+  // In a room that you can enter, you may say what you like.
+  claim if move is :recall(act) and old @can_enter(act.thing.room) { @account.story.has(act) }
+  claim if move is :disown(thing) and old @can_enter(thing.room) { @account.disowned.has(thing) }
+
   // Anything that you've said can be taken back, at any time.
   claim if move is :take_back(thing) { not @account.mentions(thing) }
 
@@ -67,6 +71,13 @@ pub fn Game.play(edit self, move: Move) {
   claim if move is :search(thing) and old @phase() == :searching and old @can_enter(thing.room) {
     (@phase() != :searching) == (thing == @mystery.hiding_place)
   }
+
+  // Their trail is followed by its true next step and no other, and at its end they never refuse.
+  claim if move is :follow(act) and old @phase() == :retracing {
+    @followed == old @followed + (if old @their_next_step() == act { 1 } else { 0 })
+  }
+
+  claim if move == :ask and old @phase() == :asking { @phase() == :found }
 
   var account = @account
   match move {

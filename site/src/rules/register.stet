@@ -73,6 +73,14 @@ pub proof fn never_misleads(night: Night, account: Account, i: Int, j: Int) {
   claim night.turn(account.story[i].thing) < night.turn(account.story[j].thing)
 }
 
+// Nobody gets to the keys by claiming more minutes than they had.
+pub proof fn never_overruns(night: Night, account: Account) {
+  require is_complete(night, account)
+  claim account.your_minutes() <= night.minutes
+
+  if account.story.last() is some(act) { prove fit(night, account, act.thing) == :in_register }
+}
+
 // Whatever you choose to disown, the truth about the rest is accepted if there's time for it.
 pub proof fn truth_is_accepted(night: Night, account: Account) {
   require every thing: Thing { account.mentions(thing) }
