@@ -15,6 +15,7 @@ pub fn meaning(clue: Clue, facts: Facts) -> Text {
     :timer if facts.was_brief => "They’re with a thing that took 1 or 2 minutes."
     :timer => "They’re with a thing that took 3 or 4 minutes."
     :tape => "They’re still jingling after the {facts.still_had_after.name}."
+    :note if facts.not_in == :landing => "They aren’t on the landing."
     :note => "They aren’t in the {facts.not_in.title}."
     :diary => "They were put down before the {facts.gone_before.name}."
   }

@@ -29,12 +29,15 @@ test "disowning prints a thing in yellow, and lets what followed it into registe
   tab.click("Look at the post")
   tab.click("I tore open a letter")
   expect tab.is_visible("Yes, but not yet. Where would the wool have come from?")
+  tab.click("Your story")
+  expect tab.texts(css(".doubtful")) == ["and then you tore open a letter,"]
   tab.click("Look at the coat")
   tab.click("That wasn’t me")
   expect tab.count(css(".picture .yellow > [data-act='coat third']")) == 1
   expect tab.count(css(".picture .pink.in-register > [data-act='post second']")) == 1
   tab.click("Your story")
   expect tab.texts(css(".recital")) == ["You came in, and then you tore open a letter, and then"]
+  expect tab.count(css(".doubtful")) == 0
   expect tab.texts(css(".denial")) == ["It wasn’t you at the coat."]
 }
 

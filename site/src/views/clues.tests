@@ -48,6 +48,7 @@ test "keys that were disowned have to be followed" {
   say(tab, "record", "They played a record out loud")
   expect not tab.is_visible("Ask them for the keys")
   say(tab, "fire", "They got the fire going")
+  expect tab.attribute(css(".picture .you .figure"), "transform") == "translate(894 612) scale(1 1)"
   expect tab.count(css(".car.in-register")) == 0
   expect tab.has_text(css(".leaf"), "in the front room")
     and tab.has_text(css(".leaf"), "of 11 minutes")
