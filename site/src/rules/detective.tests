@@ -1,4 +1,5 @@
-// A player for tests, who goes by the marks and the drawers, and never peeks at the answers.
+// A player for tests, who sees how each thing was left, takes the order from the marks, and takes
+// the keys' place from the drawers.
 import ./game { Game }
 import ./house { Thing }
 import ./latch { Latch }
