@@ -66,7 +66,7 @@ svg :is(.blue, .pink, .yellow) {
   content: "";
   position: absolute;
   inset: 0;
-  background: url(/grain.svg);
+  background: url(./grain.svg);
   opacity: 0.8;
   pointer-events: none;
 }

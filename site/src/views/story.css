@@ -8,7 +8,7 @@
   width: 1.3rem;
   height: 1.3rem;
   border-radius: 50%;
-  background: url(/grain.svg) var(--swatch);
+  background: url(../../grain.svg) var(--swatch);
 }
 
 .morning { --swatch: var(--blue) }
