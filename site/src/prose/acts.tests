@@ -1,7 +1,16 @@
+import ../reader { read_evidence }
 import ../rules/house { Way }
 
 test "no two acts share a deed, evidence or a memory" {
   all = Thing.all.flat_map(thing => Way.all.map(way => telling(Act { thing, way })))
   lines = all.flat_map(told => ["{told.deed}", "{told.evidence}", "{told.memory}"])
   expect Set.of(lines).size == 14 * 3 * 3
+}
+
+test "an act's evidence points to its own deed, and its memory is of that deed" {
+  act = Act { thing: each(Thing.all), way: each(Way.all) }
+  told = telling(act)
+  reading = read_evidence(act.thing, told.evidence)
+  expect told.deed == reading.deed
+  expect told.memory.contains(reading.echo)
 }
