@@ -85,3 +85,14 @@ pub fn read_evidence(thing: Thing, evidence: Str) -> Reading {
   expect fitting.size == 1
   fitting[0]
 }
+
+// What comes off on the hands, in the order of Thing's cases. Each is the start of a word.
+const telltales = [
+  "wool", "stamp", "lemon", "sugar", "straw", "glitter", "soot", "soil", "paint", "cat ",
+  "lavender", "toothpaste", "rust", "popp",
+]
+
+// The things that these words bring to mind.
+pub fn sources_of(words: Str) -> List<Thing> {
+  Thing.all.filter(thing => " {words}".contains(" {telltales[Int(thing)]}"))
+}

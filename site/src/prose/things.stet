@@ -29,7 +29,7 @@ pub table residue(source: Thing?) -> Str {
   none          => "rain"
   some(:coat)   => "wool"
   some(:post)   => "bits of stamp"
-  some(:tap)    => "washing-up liquid"
+  some(:tap)    => "lemon soap"
   some(:cup)    => "sugar"
   some(:chair)  => "straw"
   some(:record) => "glitter"
