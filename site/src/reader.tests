@@ -1,6 +1,6 @@
 // What a careful reader would make of the page's words. It's all written out by hand, and uses
 // nothing from prose/, so a line that's moved or reworded there has to be read again here.
-import ./rules/house { Thing }
+import ./rules/house { Room, Thing }
 
 // `sign` is the part of the evidence that gives the deed away, and `echo` is from its memory.
 pub data Reading { sign: Str, deed: Str, echo: Str }
@@ -95,4 +95,26 @@ const telltales = [
 // The things that these words bring to mind.
 pub fn sources_of(words: Str) -> List<Thing> {
   Thing.all.filter(thing => " {words}".contains(" {telltales[Int(thing)]}"))
+}
+
+// The places that a drawer's sentence leaves open, to someone who knows the night's order.
+pub fn read_clue(sentence: Str, order: [Thing]) -> List<Thing> {
+  for (least, most) in [(1, 2), (3, 4)] {
+    if sentence == "They’re with a thing that took {least} or {most} minutes." {
+      return order.filter(thing => least <= thing.minutes <= most)
+    }
+  }
+
+  for room in Room.all {
+    if sentence == "They aren’t {if room == :landing { "on" } else { "in" }} the {room.title}." {
+      return order.filter(thing => thing.room != room)
+    }
+  }
+
+  for turn, thing in order {
+    if sentence == "They’re still jingling after the {thing.name}." { return order[turn + 1..] }
+    if sentence == "They were put down before the {thing.name}." { return order[..turn] }
+  }
+
+  panic("a clue that can't be read")
 }

@@ -1,4 +1,6 @@
+import ../reader { read_clue }
 import ../rules/mystery { Mystery }
+import ../rules/night { last_seed }
 
 // On the second night the keys are by the tap, which takes a minute.
 expect Clue.all.map(clue => meaning(clue, Mystery(2).facts)) == [
@@ -7,3 +9,12 @@ expect Clue.all.map(clue => meaning(clue, Mystery(2).facts)) == [
   "They aren’t on the landing.",
   "They were put down before the window.",
 ]
+
+test "on every night, the four sentences leave just the place where the keys are" {
+  set_time_limit(120s)
+  for seed in 1..=last_seed {
+    mystery = Mystery(seed)
+    left = Clue.all.map(clue => read_clue(meaning(clue, mystery.facts), mystery.night.order))
+    expect left[0].filter(place => left.all(places => places.has(place))) == [mystery.hiding_place]
+  }
+}
