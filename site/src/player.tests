@@ -30,3 +30,9 @@ pub fn say(tab: BrowserTab, thing: Str, words: Str) {
   tab.click("Look at the {thing}")
   tab.click(words)
 }
+
+pub fn retrace(tab: BrowserTab, denied: [Str]) {
+  for (thing, deed) in first_night {
+    if denied.has(thing) { say(tab, thing, "They {deed}") }
+  }
+}

@@ -49,7 +49,7 @@ view Keys() {
 }
 
 view Occupant(x: Int, color: Literal) {
-  <g class="blue">
+  <g class="blue occupant">
     <path d="M{x - 13} 567q1-10 13-10t13 10z" style.fill={color}/>
     <circle cx={x} cy="549" r="8" style.fill={color}/>
   </g>

@@ -1,5 +1,6 @@
 // What's in the four drawers.
 import ../rules/mystery { Clue, Facts }
+import ./finds { whereabouts }
 
 pub fn discovery(clue: Clue) -> Str {
   match clue {
@@ -15,8 +16,7 @@ pub fn meaning(clue: Clue, facts: Facts) -> Text {
     :timer if facts.was_brief => "They’re with a thing that took 1 or 2 minutes."
     :timer => "They’re with a thing that took 3 or 4 minutes."
     :tape => "They’re still jingling after the {facts.still_had_after.name}."
-    :note if facts.not_in == :landing => "They aren’t on the landing."
-    :note => "They aren’t in the {facts.not_in.title}."
+    :note => "They aren’t {whereabouts(facts.not_in)}."
     :diary => "They were put down before the {facts.gone_before.name}."
   }
 }

@@ -1,6 +1,10 @@
 // Looking for the keys.
 import ../rules/game { Game }
-import ../rules/house { Thing }
+import ../rules/house { Room, Thing }
+
+pub fn whereabouts(room: Room) -> Text {
+  if room == :landing { "on the landing" } else { "in the {room.title}" }
+}
 
 pub table nook(thing: Thing) -> Str {
   :coat   => "in the lining of the coat"

@@ -2,7 +2,7 @@
 import ../art/departure { Departure, MissingKeys }
 import ../art/plan { eye_level }
 import ../prose/endings { last_words, reckoning, title }
-import ../prose/finds { search_report }
+import ../prose/finds { search_report, whereabouts }
 import ../rules/ending { Ending }
 import ../state
 import ./detail { Detail }
@@ -27,7 +27,7 @@ pub view Meeting() {
   <Detail crop={eye_level(room)} room={room}><Walkers/></Detail>
   <h2>"Oh. Hello."</h2>
   <p>
-    "They’re in the {room.title}, where you left them. They’re just your height. "
+    "They’re {whereabouts(room)}, where you left them. They’re just your height. "
     "They’re made of {state.account.their_minutes()} minutes that you didn’t want, "
     "and they don’t seem to hold it against you."
   </p>

@@ -1,5 +1,5 @@
-import test_tabs { css, open_tab }
-import ../player { say, tell }
+import test_tabs { BrowserTab, css, open_tab }
+import ../player { first_night, retrace, say, tell }
 
 with test_tabs
 
@@ -17,4 +17,39 @@ test "finding the keys ends the morning, and even then a recollection can be tak
   expect tab.count(css(".car.in-register")) == 0
   tab.click("That wasn’t me")
   expect tab.has_text(css(".caption"), "They have your keys.")
+}
+
+fn reach_the_keys(denied: [Str]) -> BrowserTab {
+  tab = open_tab("/")
+  tell(tab, 14, denying: denied)
+  tab.click("Search the record")
+  if denied.has("record") { retrace(tab, denied) }
+  tab
+}
+
+test "each ending has its own title, last words and picture" {
+  set_time_limit(120s)
+  everything = first_night.map(((thing, _)) => "{thing}").join(" ")
+  (denied, heading, words) = each(
+    ("cup fire bath", "Where You Left Them", "You remember it now"),
+    ("cup fire chair", "To the Minute", "vouch for every minute"),
+    ("cup fire bath chair post", "The Lodger", "another key cut"),
+    ("record cup fire", "Still Warm", "The keys are warm"),
+    ("record cup fire bath post", "The Passenger Seat", "I’ll drive"),
+    (everything[..], "Thank You for Having Me", "None of it was you"),
+  )
+
+  tab = reach_the_keys(denied.words().list())
+  were_theirs = denied.contains("record")
+  if were_theirs { tab.click("Ask them for the keys") }
+  expect tab.texts(css("h2")) == [heading] and tab.has_text(css(".last-words"), words)
+  expect tab.has_text(css(".last-words"), "There they are.") == not were_theirs
+  expect (tab.count(css(".vignette .yellow")) > 0) == were_theirs
+  expect tab.count(css(".occupant")) == if heading == "The Passenger Seat" { 2 } else { 1 }
+}
+
+test "the other figure is met where their trail ends" {
+  set_time_limit(120s)
+  tab = reach_the_keys(["cup", "record", "fire", "cat"])
+  expect tab.has_text(css(".leaf"), "They’re on the landing, where you left them.")
 }
