@@ -22,8 +22,12 @@ pub const first_night = [
 pub fn tell(tab: BrowserTab, count: Int, denying: [Str] = []) {
   for (thing, deed) in first_night[..count] {
     say(tab, thing, if denying.has(thing) { "That wasn’t me" } else { "I {deed}" })
-    while tab.count(css(".latch")) > 0 { tab.click(css(".latch:last-child")) }
+    open_what_is_solid(tab)
   }
+}
+
+pub fn open_what_is_solid(tab: BrowserTab) {
+  while tab.count(css(".latch")) > 0 { tab.click(css(".latch:last-child")) }
 }
 
 pub fn say(tab: BrowserTab, thing: Str, words: Str) {

@@ -118,3 +118,6 @@ pub fn read_clue(sentence: Str, order: [Thing]) -> List<Thing> {
 
   panic("a clue that can't be read")
 }
+
+// Between them, these nights have every thing done in every way.
+pub const varied_nights = [208, 765, 1740]

@@ -1,4 +1,5 @@
 // The things downstairs, each as it's left by the three ways that prose/acts.stet describes.
+// The shape that gives a way away quotes its evidence in `data-sign`, which the tests read back.
 import ../rules/house { Way }
 
 pub view Coat(way: Way) {
@@ -7,17 +8,17 @@ pub view Coat(way: Way) {
   match way {
     :first => {
       <HangingCoat/>
-      <ellipse class="tint thin" cx="54" cy="209" rx="20" ry="4"/>
+      <ellipse data-sign="one neat puddle" class="tint thin" cx="54" cy="209" rx="20" ry="4"/>
       <path d="M48 180v3M60 186v3"/>
     }
     :second => {
-      <path class="tint" d="M24 212q-2-14 12-20q4-18 22-16q16 0 20 14l20 14l-5 8l-16-7q2 10-14 9z"/>
+      <path data-sign="the shape of the floor" class="tint" d="M24 212q-2-14 12-20q4-18 22-16q16 0 20 14l20 14l-5 8l-16-7q2 10-14 9z"/>
       <path class="paper" d="M44 182l8 14l6-12l10 10l2-14q-14-8-26 2z"/>
       <path class="thin" d="M34 204q10-6 20 2"/>
     }
     :third => {
       <HangingCoat/>
-      <path class="paper" d="M42 132q-24-4-22 14q10 8 24-4zM66 132q24-4 22 14q-10 8-24-4z"/>
+      <path data-sign="linings stick out" class="paper" d="M42 132q-24-4-22 14q10 8 24-4zM66 132q24-4 22 14q-10 8-24-4z"/>
       <path class="paper thin" d="M56 206l20-3l3 9l-20 3z"/>
       <path class="thick" d="M32 208h4M42 214h4M46 205h3"/>
     }
@@ -43,17 +44,17 @@ pub view Post(way: Way) {
   match way {
     :first => {
       <path class="paper" d="M112 214v-10h28v10zM112 209h28"/>
-      <path class="paper" d="M147 214v-25h28v25zM147 209h28M147 204h28M147 199h28M147 194h28"/>
+      <path data-sign="two piles" class="paper" d="M147 214v-25h28v25zM147 209h28M147 204h28M147 199h28M147 194h28"/>
     }
     :second => {
       <Envelope x={124} y={208} tilt={-14}/>
-      <path class="paper" d="M142 216v-26l6 6l4-9l6 8l5-9l5 9l5-7l4 5v23zM142 216l17-12l18 12"/>
+      <path data-sign="a ragged mouth" class="paper" d="M142 216v-26l6 6l4-9l6 8l5-9l5 9l5-7l4 5v23zM142 216l17-12l18 12"/>
     }
-    :third => {
+    :third => <g data-sign="stuffed from the inside">
       <Envelope x={134} y={128} tilt={-32}/>
       <Envelope x={153} y={129} tilt={24}/>
       <Envelope x={143} y={141} tilt={4}/>
-    }
+    </g>
   }
 }
 
@@ -68,16 +69,16 @@ view Envelope(x: Int, y: Int, tilt: Int) {
 pub view Tap(way: Way) {
   match way {
     :first => {
-      <path class="tint thin" d="M22 131q5-9 10-3t10 0t10 0t10 0t10 0l4 3z"/>
+      <path data-sign="full to the lip" class="tint thin" d="M22 131q5-9 10-3t10 0t10 0t10 0t10 0l4 3z"/>
       <path class="solid thin" d="M54 110q-5 8 0 9q5-1 0-9z"/>
     }
     :second => {
-      <circle class="paper" cx="93" cy="112" r="18"/>
+      <circle data-sign="stands in the rack" class="paper" cx="93" cy="112" r="18"/>
       <circle class="thin" cx="93" cy="112" r="11"/>
       <path d="M77 120v10M85 122v8M93 122v8M101 122v8M109 120v10M113 86v8M109 90h8"/>
     }
     :third => {
-      <path d="M94 110v-16M91 110l-11-12M97 110l11-12"/>
+      <path data-sign="tulips" d="M94 110v-16M91 110l-11-12M97 110l11-12"/>
       for x in [79, 94, 109] {
         <path class="tint" d="M{x - 5} {84 + (x - 94).abs() / 3}l5 3l5-3q2 11-5 11t-5-11z"/>
       }
@@ -97,16 +98,16 @@ pub view Cup(way: Way) {
   match way {
     :first => {
       <Teacup x={152}/>
-      <path class="thick" d="M141 124h22"/>
+      <path data-sign="stewed black" class="thick" d="M141 124h22"/>
       <path class="paper thin" d="M146 123q-12-6-13 8M129 131h8v8h-8z"/>
     }
     :second => {
       <Teacup x={149}/>
-      <Teacup x={197}/>
+      <g data-sign="another just like it"><Teacup x={197}/></g>
     }
     :third => {
       <path class="paper" d="M181 142q0-20 14-20t14 20zM176 143h38M190 120h10"/>
-      <path d="M207 128q10 0 8 7q-1 3-6 3M142 141l4 2M153 143l3-4M162 140l3 3"/>
+      <path data-sign="wet leaves" d="M207 128q10 0 8 7q-1 3-6 3M142 141l4 2M153 143l3-4M162 140l3 3"/>
     }
   }
 }
@@ -125,18 +126,18 @@ pub view Chair(way: Way) {
   match way {
     :first => {
       <path class="thick" d="M256 48h32"/>
-      <g transform="translate(268 206) scale(-1 1)"><Seat/></g>
+      <g data-sign="its back to the table" transform="translate(268 206) scale(-1 1)"><Seat/></g>
     }
     :second => {
       <path class="thick" d="M241 68l14-26"/>
       <g transform="translate(270 206)">
         <Seat/>
-        <path class="solid thin" d="M-15-45a5 5 0 0 0 10 0zM0-45a5 5 0 0 0 10 0z"/>
+        <path data-sign="heel dents" class="solid thin" d="M-15-45a5 5 0 0 0 10 0zM0-45a5 5 0 0 0 10 0z"/>
       </g>
     }
     :third => {
       <path class="thick" d="M256 48h32"/>
-      <g transform="translate(226 186) rotate(88)"><Seat/></g>
+      <g data-sign="looking at the ceiling" transform="translate(226 186) rotate(88)"><Seat/></g>
     }
   }
 }
@@ -158,18 +159,18 @@ pub view Record(way: Way) {
   match way {
     :first => {
       <ellipse class="solid" cx="60" cy="126" rx="22" ry="4"/>
-      <path d="M100 106q8-6 16 0M96 99q12-9 24 0M104 88v-13l11-3v13"/>
+      <path data-sign="still humming" d="M100 106q8-6 16 0M96 99q12-9 24 0M104 88v-13l11-3v13"/>
       <path class="thick" d="M101 88h2M112 85h2"/>
     }
     :second => for i in 0..3 {
-      <g transform="translate({40 + i * 31} 200) rotate({i * 19 - 16})">
+      <g data-sign="every sleeve" transform="translate({40 + i * 31} 200) rotate({i * 19 - 16})">
         <rect class="paper" x="-14" y="-14" width="28" height="28"/>
         <circle class="tint thin" r={10 - i * 2}/>
       </g>
     }
     :third => {
       <ellipse class="solid" cx="60" cy="126" rx="22" ry="4"/>
-      <path class="thin" d="M92 141q30 0 30 14{"c8 10-10 12-4 5q3 1 3 4".repeat(5)}q-6 12-30 10"/>
+      <path data-sign="curly lead" class="thin" d="M92 141q30 0 30 14{"c8 10-10 12-4 5q3 1 3 4".repeat(5)}q-6 12-30 10"/>
       <path class="thick" d="M54 206a15 16 0 0 1 30 0"/>
       <path class="paper" d="M50 203h10v14h-10zM78 203h10v14h-10z"/>
     }
@@ -182,18 +183,18 @@ pub view Fire(way: Way) {
   <path class="paper" d="M138 202h98l6 14h-110zM146 103v-14h5v14zM223 103v-14h5v14z"/>
   match way {
     :first => {
-      <path class="tint" d="M163 201q8-6 14-14q10-9 19 0q6 9 15 14z"/>
+      <path data-sign="a heap of ash" class="tint" d="M163 201q8-6 14-14q10-9 19 0q6 9 15 14z"/>
       <path class="thin" d="M178 175q-6-7 0-14t0-14M195 175q-6-7 0-14t0-14"/>
     }
     :second => {
       <Logs/>
-      <path class="paper" d="M172 174q-4-18 8-26l22 4q-8 8-4 22z"/>
+      <path data-sign="one grey curl" class="paper" d="M172 174q-4-18 8-26l22 4q-8 8-4 22z"/>
       <path class="solid thin" d="M172 174l2-7l5 3l5-5l5 5l8-4l1 8zM181 157l12 2"/>
     }
     :third => {
       <Logs/>
       for i in 0..6 {
-        <g transform="translate({147 + i * 16} 209) rotate({i * 67})">
+        <g data-sign="black-headed sticks" transform="translate({147 + i * 16} 209) rotate({i * 67})">
           <path d="M-6 0h11"/>
           <circle class="flat" cx="5" r="2.6"/>
         </g>
@@ -213,16 +214,16 @@ pub view Fern(way: Way) {
   match way {
     :first => {
       <g transform="translate(281 153)"><PottedFern spread={15}/></g>
-      <path class="solid thin" d="M260 163q-5 8 0 9q5-1 0-9zM303 172q-5 8 0 9q5-1 0-9z"/>
+      <path data-sign="its saucer drips" class="solid thin" d="M260 163q-5 8 0 9q5-1 0-9zM303 172q-5 8 0 9q5-1 0-9z"/>
     }
     :second => {
-      <g transform="translate(246 204) rotate(78)"><PottedFern spread={13}/></g>
+      <g data-sign="The pot isn’t" transform="translate(246 204) rotate(78)"><PottedFern spread={13}/></g>
       <path d="M270 218v0M277 221v0M264 222v0M285 219v0"/>
     }
     :third => {
       <g transform="translate(281 153)"><PottedFern spread={26}/></g>
       <path class="tint" d="M266 88q-2-22 9-20l6 3l6-3q11-2 9 20z"/>
-      <path class="thick" d="M256 86q25 8 50 0"/>
+      <path data-sign="the brim" class="thick" d="M256 86q25 8 50 0"/>
     }
   }
 }

@@ -1,4 +1,5 @@
 // The things upstairs, each as it's left by the three ways that prose/acts.stet describes.
+// The shape that gives a way away quotes its evidence in `data-sign`, which the tests read back.
 import ../rules/house { Way }
 
 pub view Stairs(way: Way) {
@@ -8,23 +9,29 @@ pub view Stairs(way: Way) {
   <path class="paper" d="M222 216v-80h10v80zM227 136a7 7 0 1 1 .1 0"/>
   <path d="M280 0v70"/>
   <path class="paper" d="M276 70h8v6a10 10 0 1 1-8 0z"/>
-  <g transform="rotate({if way == :first { 24 } else { 0 }} 220 62)">
-    <path class="thin" d="M208 74l12-12l12 12"/>
-    <rect class="paper thick" x="200" y="74" width="40" height="34"/>
-    <path
-      class="tint thin"
-      d="M205 107q8-18 15 0q8-18 15 0zM213 94a5 5 0 1 1 .1 0M227 94a5 5 0 1 1 .1 0"
-    />
-  </g>
+  if way == :first {
+    <g data-sign="the picture crooked" transform="rotate(24 220 62)"><Photograph/></g>
+  } else {
+    <Photograph/>
+  }
   if way == :second {
     <path class="thin" d="M262 85h-9M298 85h9M280 103v9M267 98l-6 6M293 98l6 6"/>
-    <path class="solid thin" d="M260 66l-7-6v9l13-6v8zM300 64l-5-7l-2 8l14-2l-3 8z"/>
+    <path data-sign="moths" class="solid thin" d="M260 66l-7-6v9l13-6v8zM300 64l-5-7l-2 8l14-2l-3 8z"/>
   }
   if way == :third {
-    <path class="paper" d="M204 205v-15q-6 4-11 0q-5 7-14 8q-5 2-4 7z"/>
+    <path data-sign="shoes" class="paper" d="M204 205v-15q-6 4-11 0q-5 7-14 8q-5 2-4 7z"/>
     <path class="paper" d="M216 215v-15q-6 4-11 0q-5 7-14 8q-5 2-4 7z"/>
     <path class="thick" d="M176 206h10M188 216h27"/>
   }
+}
+
+view Photograph() {
+  <path class="thin" d="M208 74l12-12l12 12"/>
+  <rect class="paper thick" x="200" y="74" width="40" height="34"/>
+  <path
+    class="tint thin"
+    d="M205 107q8-18 15 0q8-18 15 0zM213 94a5 5 0 1 1 .1 0M227 94a5 5 0 1 1 .1 0"
+  />
 }
 
 pub view Cat(way: Way) {
@@ -32,12 +39,12 @@ pub view Cat(way: Way) {
   match way {
     :first => {
       <path class="thick" d="M100 158q18 0 12-22"/>
-      <path class="tint" d="M46 165q-6-38 30-38t28 38z"/>
+      <path data-sign="round as a loaf" class="tint" d="M46 165q-6-38 30-38t28 38z"/>
       <CatFace x={52} y={138} tilt={0}/>
       <path class="paper" d="M82 206h26l4 10h-34zM86 200h18M91 196v8M97 196v8"/>
     }
     :second => {
-      <path class="paper" d="M38 164h72v26h-72zM38 182h72"/>
+      <path data-sign="on a towel" class="paper" d="M38 164h72v26h-72zM38 182h72"/>
       <path
         class="tint"
         d="M50 164l-8-8l7-3l-7-9l9-1l-3-11l10 1l2-11h28l2 11l10-1l-3 11l9 1l-7 9l7 3l-8 8z"
@@ -53,7 +60,7 @@ pub view Cat(way: Way) {
       <CatFace x={46} y={152} tilt={-70}/>
       <path class="thin" d="M38 122h7l-7 8h7M47 106h9l-9 10h9"/>
       <path class="thin" d="M40 172q-10 16 4 24t-2 14q20 8 36 0"/>
-      <path class="paper" d="M78 205h15v9h-15z"/>
+      <path data-sign="a cork" class="paper" d="M78 205h15v9h-15z"/>
     }
   }
 }
@@ -72,15 +79,15 @@ pub view Bath(way: Way) {
   <path class="thick" d="M26 142v-20q0-7 8-7t8 8"/>
   match way {
     :first => for i in 0..6 {
-      <circle class="paper thin" cx={54 + i * 9} cy={136 - i * i % 5 * 5} r={9 - i * i % 5}/>
+      <circle data-sign="bubbles" class="paper thin" cx={54 + i * 9} cy={136 - i * i % 5 * 5} r={9 - i * i % 5}/>
     }
     :second => {
-      <path class="tint" d="M96 140q10-14 8-32q18 8 36 4q-6 14-2 32z"/>
+      <path data-sign="a cushion" class="tint" d="M96 140q10-14 8-32q18 8 36 4q-6 14-2 32z"/>
       <circle class="paper thin" cx="120" cy="128" r="3"/>
     }
     :third => {
       <path class="paper" d="M70 126l18-26l18 26zM88 100v26"/>
-      <path class="paper" d="M58 122l30 5l30-5l-13 18h-34z"/>
+      <path data-sign="afloat" class="paper" d="M58 122l30 5l30-5l-13 18h-34z"/>
       <path class="tint thin" d="M44 141{"q6-8 12 0".repeat(8)}z"/>
     }
   }
@@ -100,16 +107,16 @@ pub view Mirror(way: Way) {
   match way {
     :first => {
       <path class="thin" d="M240 50l9-8M243 54l12-11"/>
-      <path d="M231 62v20q4-16 8 0M243 77q9-4 3-6q-6 4-1 11h4M254 62v20M260 62v20M269 72a4 5 0 1 0 .1 0"/>
+      <path data-sign="a word" d="M231 62v20q4-16 8 0M243 77q9-4 3-6q-6 4-1 11h4M254 62v20M260 62v20M269 72a4 5 0 1 0 .1 0"/>
     }
     :second => {
       <path class="paper" d="M222 32q31-14 62 0l6 72q-37 8-74 0z"/>
-      <path class="thick" d="M222 48h62M221 63h64M220 78h66M219 93h68"/>
+      <path data-sign="stripy" class="thick" d="M222 48h62M221 63h64M220 78h66M219 93h68"/>
     }
     :third => {
       <path class="thin" d="M240 66l20-20M244 76l24-24"/>
       <path d="M234 120q4 3 0 7M243 117q4 3 0 7M269 119q4 3 0 7M240 134q4 3 0 7M262 134q4 3 0 7"/>
-      <path d="M209 137l11-24M218 137l-11-24M208 137a4 4 0 1 0 .1 0M219 137a4 4 0 1 0 .1 0"/>
+      <path data-sign="nail scissors" d="M209 137l11-24M218 137l-11-24M208 137a4 4 0 1 0 .1 0M219 137a4 4 0 1 0 .1 0"/>
     }
   }
 }
@@ -125,16 +132,16 @@ pub view Window(way: Way) {
         d="M28 42h18q0 50-22 78l-8-8q14-30 12-70zM98 42h18q0 36 16 52l-12 10q-22-22-22-62z"
       />
       <path class="thin" d="M52 108q10-5 20 0t20 0M56 120q10-5 20 0t20 0"/>
-      <ellipse class="tint thin" cx="72" cy="209" rx="30" ry="5"/>
+      <ellipse data-sign="carpet is soaked" class="tint thin" cx="72" cy="209" rx="30" ry="5"/>
     }
     :second => {
-      <path class="tint" d="M28 42h88v104{"q-11 7-22 0".repeat(4)}z"/>
+      <path data-sign="morning everywhere but here" class="tint" d="M28 42h88v104{"q-11 7-22 0".repeat(4)}z"/>
       <path d="M72 42v104M50 60v86M94 60v86"/>
     }
     :third => {
       <path d="M38 84h68M72 48v36"/>
       <path class="tint" d="M28 42h22q0 40-14 58l4 32h-12zM116 42h-22q0 40 14 58l-4 32h12z"/>
-      <path class="paper" d="M62 134q4-2 4-6v-12h12v12q0 4 6 6z"/>
+      <path data-sign="a stub of wax" class="paper" d="M62 134q4-2 4-6v-12h12v12q0 4 6 6z"/>
       <path class="solid thin" d="M72 96q-9 14 0 16q9-2 0-16z"/>
     }
   }
@@ -146,7 +153,7 @@ pub view Book(way: Way) {
   <path class="thick" d="M187 106v44M313 106v44M186 198v12M314 198v12"/>
   <rect class="paper" x="194" y="126" width="52" height="24" rx="9"/>
   if way == :second {
-    <path class="solid" d="M252 149l2-13l56 3l-1 10z"/>
+    <path data-sign="pillow has corners" class="solid" d="M252 149l2-13l56 3l-1 10z"/>
     <rect
       class="paper"
       x="258"
@@ -163,11 +170,11 @@ pub view Book(way: Way) {
   <path class="pale" d="M187 150h126l7 26v24h-140v-24z"/>
   <path class="paper" d="M187 150h126l3 10h-132z"/>
   if way == :first {
-    <path class="paper" d="M214 186l16-26l16 26l-16-9z"/>
+    <path data-sign="a tent" class="paper" d="M214 186l16-26l16 26l-16-9z"/>
     <path class="solid" d="M230 160l26-4l16 25l-26 5z"/>
   }
   if way == :third {
-    <g transform="rotate(-8 250 174)">
+    <g data-sign="string" transform="rotate(-8 250 174)">
       <rect class="paper" x="226" y="158" width="50" height="32"/>
       <path
         class="thin"
