@@ -8,27 +8,27 @@ pub data Reading { sign: Str, deed: Str, echo: Str }
 fn reading(sign: Str, deed: Str, echo: Str) -> Reading { Reading { sign, deed, echo } }
 
 pub table readings(thing: Thing) -> [Reading; 3] {
-  :coat => [
+  :coat   => [
     reading("one neat puddle", "hung up the coat", "the left hook"),
     reading("the shape of the floor", "let the coat fall", "stopped holding it up"),
     reading("linings stick out", "went through the pockets", "the ticket said"),
   ]
-  :post => [
+  :post   => [
     reading("two piles", "sorted the post", "second pile"),
     reading("a ragged mouth", "tore open a letter", "a new boiler"),
     reading("stuffed from the inside", "sent the post back out", "Not known at this address"),
   ]
-  :tap => [
+  :tap    => [
     reading("full to the lip", "ran the tap", "thirsty"),
     reading("stands in the rack", "washed one plate", "no time at all"),
     reading("tulips", "put the flowers in water", "take them on the plane"),
   ]
-  :cup => [
+  :cup    => [
     reading("stewed black", "made tea and forgot it", "It was the making"),
     reading("another just like it", "made tea for two", "poured both"),
     reading("wet leaves", "tried to tell the future", "A journey over water"),
   ]
-  :chair => [
+  :chair  => [
     reading("its back to the table", "turned the chair, and waited", "gave it three minutes"),
     reading("heel dents", "stood on the chair", "biscuits"),
     reading("looking at the ceiling", "got up too quickly", "A car slowed down"),
@@ -38,12 +38,12 @@ pub table readings(thing: Thing) -> [Reading; 3] {
     reading("every sleeve", "hunted for one song", "packing it yourself"),
     reading("curly lead", "listened without waking anyone", "nobody to wake"),
   ]
-  :fire => [
+  :fire   => [
     reading("a heap of ash", "got the fire going", "First match"),
     reading("one grey curl", "burned a letter", "in your pocket"),
     reading("black-headed sticks", "tried and tried to light the fire", "a knack"),
   ]
-  :fern => [
+  :fern   => [
     reading("its saucer drips", "watered the fern", "Twice a week"),
     reading("The pot isn’t", "walked into the fern", "You apologised"),
     reading("the brim", "lent the fern a hat", "the right height"),
@@ -53,12 +53,12 @@ pub table readings(thing: Thing) -> [Reading; 3] {
     reading("moths", "went up and left the light on", "turns it off"),
     reading("shoes", "crept upstairs in socks", "the one that creaks"),
   ]
-  :cat => [
+  :cat    => [
     reading("round as a loaf", "fed the cat", "who else was coming"),
     reading("on a towel", "dried the cat", "after she was dry"),
     reading("a cork", "played with the cat", "for your sake"),
   ]
-  :bath => [
+  :bath   => [
     reading("bubbles", "had a quick bath", "hot water"),
     reading("a cushion", "lay in the empty bath", "meant for one"),
     reading("afloat", "launched a boat", "halfway across"),
@@ -73,7 +73,7 @@ pub table readings(thing: Thing) -> [Reading; 3] {
     reading("morning everywhere but here", "drew the curtains", "let it get past first"),
     reading("a stub of wax", "left a candle burning", "easy to find"),
   ]
-  :book => [
+  :book   => [
     reading("a tent", "read the same page twice", "the margin"),
     reading("pillow has corners", "put the book to bed", "the proper side"),
     reading("string", "got the book ready to send", "the rest of the address"),

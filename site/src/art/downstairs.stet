@@ -12,13 +12,21 @@ pub view Coat(way: Way) {
       <path d="M48 180v3M60 186v3"/>
     }
     :second => {
-      <path data-sign="the shape of the floor" class="tint" d="M24 212q-2-14 12-20q4-18 22-16q16 0 20 14l20 14l-5 8l-16-7q2 10-14 9z"/>
+      <path
+        data-sign="the shape of the floor"
+        class="tint"
+        d="M24 212q-2-14 12-20q4-18 22-16q16 0 20 14l20 14l-5 8l-16-7q2 10-14 9z"
+      />
       <path class="paper" d="M44 182l8 14l6-12l10 10l2-14q-14-8-26 2z"/>
       <path class="thin" d="M34 204q10-6 20 2"/>
     }
     :third => {
       <HangingCoat/>
-      <path data-sign="linings stick out" class="paper" d="M42 132q-24-4-22 14q10 8 24-4zM66 132q24-4 22 14q-10 8-24-4z"/>
+      <path
+        data-sign="linings stick out"
+        class="paper"
+        d="M42 132q-24-4-22 14q10 8 24-4zM66 132q24-4 22 14q-10 8-24-4z"
+      />
       <path class="paper thin" d="M56 206l20-3l3 9l-20 3z"/>
       <path class="thick" d="M32 208h4M42 214h4M46 205h3"/>
     }
@@ -44,11 +52,19 @@ pub view Post(way: Way) {
   match way {
     :first => {
       <path class="paper" d="M112 214v-10h28v10zM112 209h28"/>
-      <path data-sign="two piles" class="paper" d="M147 214v-25h28v25zM147 209h28M147 204h28M147 199h28M147 194h28"/>
+      <path
+        data-sign="two piles"
+        class="paper"
+        d="M147 214v-25h28v25zM147 209h28M147 204h28M147 199h28M147 194h28"
+      />
     }
     :second => {
       <Envelope x={124} y={208} tilt={-14}/>
-      <path data-sign="a ragged mouth" class="paper" d="M142 216v-26l6 6l4-9l6 8l5-9l5 9l5-7l4 5v23zM142 216l17-12l18 12"/>
+      <path
+        data-sign="a ragged mouth"
+        class="paper"
+        d="M142 216v-26l6 6l4-9l6 8l5-9l5 9l5-7l4 5v23zM142 216l17-12l18 12"
+      />
     }
     :third => <g data-sign="stuffed from the inside">
       <Envelope x={134} y={128} tilt={-32}/>
@@ -69,7 +85,11 @@ view Envelope(x: Int, y: Int, tilt: Int) {
 pub view Tap(way: Way) {
   match way {
     :first => {
-      <path data-sign="full to the lip" class="tint thin" d="M22 131q5-9 10-3t10 0t10 0t10 0t10 0l4 3z"/>
+      <path
+        data-sign="full to the lip"
+        class="tint thin"
+        d="M22 131q5-9 10-3t10 0t10 0t10 0t10 0l4 3z"
+      />
       <path class="solid thin" d="M54 110q-5 8 0 9q5-1 0-9z"/>
     }
     :second => {
@@ -107,7 +127,10 @@ pub view Cup(way: Way) {
     }
     :third => {
       <path class="paper" d="M181 142q0-20 14-20t14 20zM176 143h38M190 120h10"/>
-      <path data-sign="wet leaves" d="M207 128q10 0 8 7q-1 3-6 3M142 141l4 2M153 143l3-4M162 140l3 3"/>
+      <path
+        data-sign="wet leaves"
+        d="M207 128q10 0 8 7q-1 3-6 3M142 141l4 2M153 143l3-4M162 140l3 3"
+      />
     }
   }
 }
@@ -132,7 +155,11 @@ pub view Chair(way: Way) {
       <path class="thick" d="M241 68l14-26"/>
       <g transform="translate(270 206)">
         <Seat/>
-        <path data-sign="heel dents" class="solid thin" d="M-15-45a5 5 0 0 0 10 0zM0-45a5 5 0 0 0 10 0z"/>
+        <path
+          data-sign="heel dents"
+          class="solid thin"
+          d="M-15-45a5 5 0 0 0 10 0zM0-45a5 5 0 0 0 10 0z"
+        />
       </g>
     }
     :third => {
@@ -170,7 +197,11 @@ pub view Record(way: Way) {
     }
     :third => {
       <ellipse class="solid" cx="60" cy="126" rx="22" ry="4"/>
-      <path data-sign="curly lead" class="thin" d="M92 141q30 0 30 14{"c8 10-10 12-4 5q3 1 3 4".repeat(5)}q-6 12-30 10"/>
+      <path
+        data-sign="curly lead"
+        class="thin"
+        d="M92 141q30 0 30 14{"c8 10-10 12-4 5q3 1 3 4".repeat(5)}q-6 12-30 10"
+      />
       <path class="thick" d="M54 206a15 16 0 0 1 30 0"/>
       <path class="paper" d="M50 203h10v14h-10zM78 203h10v14h-10z"/>
     }
@@ -194,7 +225,10 @@ pub view Fire(way: Way) {
     :third => {
       <Logs/>
       for i in 0..6 {
-        <g data-sign="black-headed sticks" transform="translate({147 + i * 16} 209) rotate({i * 67})">
+        <g
+          data-sign="black-headed sticks"
+          transform="translate({147 + i * 16} 209) rotate({i * 67})"
+        >
           <path d="M-6 0h11"/>
           <circle class="flat" cx="5" r="2.6"/>
         </g>
@@ -214,10 +248,16 @@ pub view Fern(way: Way) {
   match way {
     :first => {
       <g transform="translate(281 153)"><PottedFern spread={15}/></g>
-      <path data-sign="its saucer drips" class="solid thin" d="M260 163q-5 8 0 9q5-1 0-9zM303 172q-5 8 0 9q5-1 0-9z"/>
+      <path
+        data-sign="its saucer drips"
+        class="solid thin"
+        d="M260 163q-5 8 0 9q5-1 0-9zM303 172q-5 8 0 9q5-1 0-9z"
+      />
     }
     :second => {
-      <g data-sign="The pot isn’t" transform="translate(246 204) rotate(78)"><PottedFern spread={13}/></g>
+      <g data-sign="The pot isn’t" transform="translate(246 204) rotate(78)">
+        <PottedFern spread={13}/>
+      </g>
       <path d="M270 218v0M277 221v0M264 222v0M285 219v0"/>
     }
     :third => {

@@ -16,7 +16,11 @@ pub view Stairs(way: Way) {
   }
   if way == :second {
     <path class="thin" d="M262 85h-9M298 85h9M280 103v9M267 98l-6 6M293 98l6 6"/>
-    <path data-sign="moths" class="solid thin" d="M260 66l-7-6v9l13-6v8zM300 64l-5-7l-2 8l14-2l-3 8z"/>
+    <path
+      data-sign="moths"
+      class="solid thin"
+      d="M260 66l-7-6v9l13-6v8zM300 64l-5-7l-2 8l14-2l-3 8z"
+    />
   }
   if way == :third {
     <path data-sign="shoes" class="paper" d="M204 205v-15q-6 4-11 0q-5 7-14 8q-5 2-4 7z"/>
@@ -79,7 +83,13 @@ pub view Bath(way: Way) {
   <path class="thick" d="M26 142v-20q0-7 8-7t8 8"/>
   match way {
     :first => for i in 0..6 {
-      <circle data-sign="bubbles" class="paper thin" cx={54 + i * 9} cy={136 - i * i % 5 * 5} r={9 - i * i % 5}/>
+      <circle
+        data-sign="bubbles"
+        class="paper thin"
+        cx={54 + i * 9}
+        cy={136 - i * i % 5 * 5}
+        r={9 - i * i % 5}
+      />
     }
     :second => {
       <path data-sign="a cushion" class="tint" d="M96 140q10-14 8-32q18 8 36 4q-6 14-2 32z"/>
@@ -107,7 +117,10 @@ pub view Mirror(way: Way) {
   match way {
     :first => {
       <path class="thin" d="M240 50l9-8M243 54l12-11"/>
-      <path data-sign="a word" d="M231 62v20q4-16 8 0M243 77q9-4 3-6q-6 4-1 11h4M254 62v20M260 62v20M269 72a4 5 0 1 0 .1 0"/>
+      <path
+        data-sign="a word"
+        d="M231 62v20q4-16 8 0M243 77q9-4 3-6q-6 4-1 11h4M254 62v20M260 62v20M269 72a4 5 0 1 0 .1 0"
+      />
     }
     :second => {
       <path class="paper" d="M222 32q31-14 62 0l6 72q-37 8-74 0z"/>
@@ -116,7 +129,10 @@ pub view Mirror(way: Way) {
     :third => {
       <path class="thin" d="M240 66l20-20M244 76l24-24"/>
       <path d="M234 120q4 3 0 7M243 117q4 3 0 7M269 119q4 3 0 7M240 134q4 3 0 7M262 134q4 3 0 7"/>
-      <path data-sign="nail scissors" d="M209 137l11-24M218 137l-11-24M208 137a4 4 0 1 0 .1 0M219 137a4 4 0 1 0 .1 0"/>
+      <path
+        data-sign="nail scissors"
+        d="M209 137l11-24M218 137l-11-24M208 137a4 4 0 1 0 .1 0M219 137a4 4 0 1 0 .1 0"
+      />
     }
   }
 }
@@ -135,7 +151,11 @@ pub view Window(way: Way) {
       <ellipse data-sign="carpet is soaked" class="tint thin" cx="72" cy="209" rx="30" ry="5"/>
     }
     :second => {
-      <path data-sign="morning everywhere but here" class="tint" d="M28 42h88v104{"q-11 7-22 0".repeat(4)}z"/>
+      <path
+        data-sign="morning everywhere but here"
+        class="tint"
+        d="M28 42h88v104{"q-11 7-22 0".repeat(4)}z"
+      />
       <path d="M72 42v104M50 60v86M94 60v86"/>
     }
     :third => {
