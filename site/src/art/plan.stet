@@ -44,15 +44,15 @@ pub table thing_area(thing: Thing) -> Area {
 }
 
 pub table latch_area(latch: Latch) -> Area {
-  :kitchen_door    => within(:hall, -25, 84, 38, 156)
-  :front_room_door => within(:hall, 317, 84, 38, 156)
-  :stair_gate      => within(:hall, 192, 146, 52, 58)
-  :bathroom_door   => within(:landing, -25, 84, 38, 156)
-  :bedroom_door    => within(:landing, 317, 84, 38, 156)
-  :kitchen_drawer  => within(:kitchen, 20, 165, 82, 24)
-  :sideboard       => within(:front_room, 30, 153, 80, 24)
-  :washstand       => within(:bathroom, 216, 153, 74, 24)
-  :bedside_drawer  => within(:bedroom, 131, 156, 38, 24)
+  :kitchen_door    => within(latch.room, -25, 84, 38, 156)
+  :front_room_door => within(latch.room, 317, 84, 38, 156)
+  :stair_gate      => within(latch.room, 192, 146, 52, 58)
+  :bathroom_door   => within(latch.room, -25, 84, 38, 156)
+  :bedroom_door    => within(latch.room, 317, 84, 38, 156)
+  :kitchen_drawer  => within(latch.room, 20, 165, 82, 24)
+  :sideboard       => within(latch.room, 30, 153, 80, 24)
+  :washstand       => within(latch.room, 216, 153, 74, 24)
+  :bedside_drawer  => within(latch.room, 131, 156, 38, 24)
 }
 
 // The part of its room that's shown when a thing is looked at closely.

@@ -31,6 +31,22 @@ pub type Game {
   has_asked: Bool = false,
 }
   claim @followed <= steps_of_other(@mystery.night, @account).size
+  // Nothing is ever said of a room, or opened in it, while it's still shut.
+  claim every thing: Thing {
+    if @account.mentions(thing) { is_reached(thing.room, @opened) }
+  }
+  claim every latch in @opened { is_reached(latch.room, @opened) }
+
+spec fn is_reached(room: Room, opened: [Latch]) -> Bool {
+  match room {
+    :hall => true
+    :kitchen => opened.has(:kitchen_door)
+    :front_room => opened.has(:front_room_door)
+    :landing => opened.has(:stair_gate)
+    :bathroom => opened.has(:bathroom_door)
+    :bedroom => opened.has(:bedroom_door)
+  }
+}
 
 pub fn Game.new(take mystery: Mystery) -> Game {
   claim result.account.disowned.is_empty() and result.opened.is_empty()
@@ -117,6 +133,10 @@ pub fn Game.phase(self) -> Phase {
 pub fn Game.fit(self, thing: Thing) -> Fit { register.fit(@mystery.night, @account, thing) }
 
 pub fn Game.is_solid(self, latch: Latch) -> Bool {
+  claim result == every thing: Thing {
+    if rests_on(latch, thing.room) { @fit(thing) is :in_register | :disowned }
+  }
+
   Room.all.all(
     room => not rests_on(latch, room) or register.is_room_settled(@mystery.night, @account, room)
   )
@@ -125,6 +145,8 @@ pub fn Game.is_solid(self, latch: Latch) -> Bool {
 pub fn Game.can_open(self, latch: Latch) -> Bool { @is_solid(latch) and not @opened.has(latch) }
 
 pub fn Game.can_enter(self, room: Room) -> Bool {
+  claim result == is_reached(room, @opened)
+
   room == :hall or @opened.any(latch => latch.leads_to == room)
 }
 
@@ -169,4 +191,11 @@ pub proof fn there_is_a_way_on(game: Game) {
 
   require any room: Room { not game.can_enter(room) }
   claim any latch: Latch { game.can_open(latch) and latch.leads_to is not none }
+}
+
+// No clue is out of reach. By the time that you may search, every drawer will open.
+pub proof fn every_drawer_opens(game: Game) {
+  require game.phase() != :remembering
+  claim every latch: Latch { game.opened.has(latch) or game.can_open(latch) }
+  claim every room: Room { game.can_enter(room) }
 }

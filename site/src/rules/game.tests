@@ -37,6 +37,20 @@ test "the stair gate waits for both of the rooms downstairs" {
   expect openable(game) == [:kitchen_drawer, :sideboard, :stair_gate]
 }
 
+test "upstairs, each drawer waits for its own room" {
+  var game = Game(Mystery(1))
+  for room in [Room.hall, :kitchen, :front_room, :landing] {
+    for latch in openable(game) { game.play(:open(latch)) }
+    for thing in room.things() { game.play(:disown(thing)) }
+  }
+
+  expect openable(game) == [:bathroom_door, :bedroom_door]
+  for latch in openable(game) { game.play(:open(latch)) }
+  (settled, drawer) = each((Room.bathroom, Latch.washstand), (Room.bedroom, Latch.bedside_drawer))
+  for thing in settled.things() { game.play(:disown(thing)) }
+  expect openable(game) == [drawer]
+}
+
 test "there's no searching until the night is accounted for, and each place counts once" {
   var game = Game(Mystery(1))
   game.play(:search(:coat))

@@ -3,16 +3,17 @@ import json { Json }
 import ./house { Room }
 import ./mystery { Clue }
 
-pub table Latch   | title: Str         | leads_to: Room? | holds: Clue? {
-  kitchen_door    | "kitchen door"     | :kitchen        | none
-  front_room_door | "front room door"  | :front_room     | none
-  kitchen_drawer  | "kitchen drawer"   | none            | :timer
-  sideboard       | "sideboard drawer" | none            | :tape
-  stair_gate      | "stair gate"       | :landing        | none
-  bathroom_door   | "bathroom door"    | :bathroom       | none
-  bedroom_door    | "bedroom door"     | :bedroom        | none
-  washstand       | "washstand drawer" | none            | :note
-  bedside_drawer  | "bedside drawer"   | none            | :diary
+// `room` is where you stand to open it.
+pub table Latch   | title: Str         | room: Room  | leads_to: Room? | holds: Clue? {
+  kitchen_door    | "kitchen door"     | :hall       | :kitchen        | none
+  front_room_door | "front room door"  | :hall       | :front_room     | none
+  kitchen_drawer  | "kitchen drawer"   | :kitchen    | none            | :timer
+  sideboard       | "sideboard drawer" | :front_room | none            | :tape
+  stair_gate      | "stair gate"       | :hall       | :landing        | none
+  bathroom_door   | "bathroom door"    | :landing    | :bathroom       | none
+  bedroom_door    | "bedroom door"     | :landing    | :bedroom        | none
+  washstand       | "washstand drawer" | :bathroom   | none            | :note
+  bedside_drawer  | "bedside drawer"   | :bedroom    | none            | :diary
 }
 
 Latch is Json
@@ -26,6 +27,14 @@ pub table rests_on(latch: Latch, room: Room) -> Bool {
   :washstand                        | :bathroom   => true
   :bedside_drawer                   | :bedroom    => true
   _                                 | _           => false
+}
+
+// Each waits for its own room, except the stair gate, which waits for the two beside the hall.
+claim every latch: Latch {
+  every room: Room {
+    rests_on(latch, room)
+      == if latch == :stair_gate { room is :kitchen | :front_room } else { room == latch.room }
+  }
 }
 
 // Nothing opens for free, every room has a way in, and every clue is in some drawer.
