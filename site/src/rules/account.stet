@@ -28,10 +28,16 @@ pub fn Account.their_minutes(self) -> Int { @disowned.sum(thing => thing.minutes
 
 pub fn minutes_of(acts: [Act]) -> Int { acts.sum(act => act.thing.minutes) }
 
+pub spec fn Account.story_without(self, thing: Thing) -> [Act] {
+  @story.filter(act => act.thing != thing)
+}
+
 // A new recollection goes at the end of the story. A second thought keeps the first one's place.
 pub fn Account.recall(edit self, act: Act) {
   claim @story.has(act)
   claim every other in old @story { other.thing == act.thing or @story.has(other) }
+  claim @story_without(act.thing) == old @story_without(act.thing)
+  claim every i, other in old @story { @story.get(i)?.thing == other.thing }
   claim @disowned == (old @disowned).filter(thing => thing != act.thing)
 
   @disowned.retain(thing => thing != act.thing)
@@ -65,9 +71,23 @@ pub fn Account.disown(edit self, thing: Thing) {
 // Moves a recollection so that `to` others come before it. Does nothing if there's no such place.
 pub fn Account.reorder(edit self, thing: Thing, to: Int) {
   claim is_permutation(@story, old @story) and @disowned == old @disowned
+  claim @story_without(thing) == old @story_without(thing)
 
   from = @position(thing) else return
   if not (0 <= to < @story.size) { return }
+  spec before = @story
   act = @story.remove(from)
+  spec rest = @story
   @story.insert(to, act)
+  proof same_without(before[..from], act, before[from + 1..])
+  proof same_without(rest[..to], act, rest[to..])
+  prove identical(before, before[..from] + [act] + before[from + 1..])
+  prove identical(rest, before[..from] + before[from + 1..])
+  prove identical(rest, rest[..to] + rest[to..])
+  prove identical(@story, rest[..to] + [act] + rest[to..])
+}
+
+proof fn same_without(earlier: [Act], moved: Act, later: [Act]) {
+  claim (earlier + [moved] + later).filter(act => act.thing != moved.thing)
+    == (earlier + later).filter(act => act.thing != moved.thing)
 }

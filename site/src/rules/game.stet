@@ -77,6 +77,37 @@ pub fn Game.play(edit self, move: Move) {
   // Anything that you've said can be taken back, at any time.
   claim if move is :take_back(thing) { not @account.mentions(thing) }
 
+  // A move leaves the rest of your story in its order, and your other denials too.
+  spec subject = subject_of(move)
+  claim if subject is some(thing) {
+    @account.story_without(thing) == (old @account).story_without(thing)
+  } else {
+    @account == old @account
+  }
+
+  claim @account.disowned.filter(thing => thing != subject)
+    == (old @account).disowned.filter(thing => thing != subject)
+
+  // Disowning gives back the minutes if they were in your story, and the other figure has them
+  // once.
+  claim if move is :disown(thing) and old @can_enter(thing.room) {
+    was_yours = (old @account).story.any(act => act.thing == thing)
+    was_theirs = (old @account).disowned.has(thing)
+    @account.your_minutes()
+        == (old @account).your_minutes() - (if was_yours { thing.minutes } else { 0 })
+      and @account.their_minutes()
+        == (old @account).their_minutes() + (if was_theirs { 0 } else { thing.minutes })
+  }
+
+  // Reordering only moves a recollection, to the place that you chose.
+  claim if move is :reorder(thing, to) {
+    is_permutation(@account.story, (old @account).story)
+      and @account.disowned == (old @account).disowned
+      and if 0 <= to < @account.story.size and (old @account).story.any(act => act.thing == thing) {
+        @account.story[to].thing == thing
+      }
+  }
+
   // A latch opens just when it's tried while it's solid, and then stays open.
   claim every latch: Latch {
     @opened.has(latch)
@@ -95,6 +126,19 @@ pub fn Game.play(edit self, move: Move) {
 
   claim if move == :ask and old @phase() == :asking { @phase() == :found }
 
+  // No other move searches, follows or asks for you, and a changed account starts the trail over.
+  claim every thing: Thing {
+    @searched.has(thing)
+      == ((old @searched).has(thing) or move == :search(thing) and old @phase() == :searching)
+  }
+
+  claim if @account != old @account {
+    @followed == 0 and not @has_asked
+  } else {
+    (@followed == old @followed or move is :follow(_) and old @phase() == :retracing)
+      and @has_asked == (old @has_asked or move == :ask and old @phase() == :asking)
+  }
+
   var account = @account
   match move {
     :recall(act) => if @can_enter(act.thing.room) { account.recall(act) }
@@ -112,6 +156,15 @@ pub fn Game.play(edit self, move: Move) {
     @account = account
     @followed = 0
     @has_asked = false
+  }
+}
+
+// The thing that a move says something about.
+spec fn subject_of(move: Move) -> Thing? {
+  match move {
+    :recall(act) => act.thing
+    :disown(thing) | :take_back(thing) | :reorder(thing, _) => thing
+    else => none
   }
 }
 
