@@ -22,7 +22,7 @@ var picked = Thing.coat
 live saved = storage.slot("you-came-in", Shelf {})
 live linked_seed = seed_from(router.query("night") else "")
 pub live seed = @linked_seed else @saved.value.latest
-pub live moves: List<Move> = @saved.value.moves.get(@seed) else []
+pub live moves = @saved.value.moves_on(@seed)
 pub live endings_seen = @saved.value.endings
 
 live mystery = Mystery(@seed)
@@ -60,8 +60,7 @@ pub fn forget(chosen: Seed) {
 }
 
 pub fn play(move: Move) {
-  var after = copy @game
-  after.play(move)
+  after = @game.after(move)
   if after == @game { return }
   (played, reached) = (@seed, ending_of(after))
   @saved.change(shelf => shelf.record(played, move, reached))

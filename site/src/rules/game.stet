@@ -49,15 +49,40 @@ spec fn is_reached(room: Room, opened: [Latch]) -> Bool {
 }
 
 pub fn Game.new(take mystery: Mystery) -> Game {
+  claim identical(result.mystery, mystery)
   claim result.account.disowned.is_empty() and result.opened.is_empty()
+  claim result.account.story.is_empty() and result.searched.is_empty() and not result.has_asked
 
   Game { mystery }
 }
 
 pub fn replay(take mystery: Mystery, moves: [Move]) -> Game {
+  claim identical(result, played_through(mystery, moves))
+  claim identical(result.mystery, mystery)
+  claim every thing in result.account.disowned { moves.has(:disown(thing)) }
+
   var game = Game(mystery)
-  for move in moves { game.play(move) }
+  for at, move in moves {
+    invariant identical(game, played_through(old mystery, moves[..at]))
+    invariant identical(game.mystery, old mystery)
+    invariant every thing in game.account.disowned { moves[..at].has(:disown(thing)) }
+
+    game.play(move)
+  }
+
   game
+}
+
+// A new game, and then each move in its turn.
+spec fn played_through(mystery: Mystery, moves: [Move]) -> Game {
+  last = moves.last() else return Game(mystery)
+  played_through(mystery, moves[..moves.size - 1]).after(last)
+}
+
+pub fn Game.after(self, move: Move) -> Game {
+  var next = self
+  next.play(move)
+  next
 }
 
 // A move that isn't allowed does nothing.

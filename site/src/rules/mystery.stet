@@ -36,6 +36,8 @@ pub fn Facts.all_allow(self, night: Night, place: Thing) -> Bool {
 // Starts from clues that give the answer away, and trades them for any subtler ones that still
 // suffice. So no run of bad luck can leave a night unsolvable.
 pub fn Mystery.new(seed: Seed) -> Mystery {
+  claim identical(result.night, Night(seed))
+
   night = Night(seed)
   var dice = random.stream(seed, 1)
 

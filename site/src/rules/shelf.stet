@@ -9,7 +9,10 @@ pub data Shelf { latest: Seed = 1, moves: Map<Int, List<Move>> = Map(), endings:
 
 Shelf is Json
 
+pub fn Shelf.moves_on(self, seed: Seed) -> List<Move> { @moves.get(seed) else [] }
+
 pub fn Shelf.record(edit self, seed: Seed, move: Move, reached: Ending?) {
+  claim @latest == seed and @moves_on(seed) == old @moves_on(seed) + [move]
   claim every other: Int {
     other == seed or @moves.get(other) == (old @moves).get(other)
   }
