@@ -8,6 +8,20 @@ Ending is Json
 pub fn ending_of(game: Game) -> Ending? {
   claim (result is none) == (game.phase() != :found)
 
+  // An ending's words are true of the morning that it ends.
+  spec account = game.account
+  claim if result is some(ending) {
+    (ending is :handed_back | :passenger | :visitor)
+        == account.disowned.has(game.mystery.hiding_place)
+      and (ending is :lodger | :passenger | :visitor)
+        == (account.their_minutes() > account.your_minutes())
+      and (ending == :visitor) == account.story.is_empty()
+  }
+
+  claim if result is some(:own_hands | :to_the_minute) {
+    (result == :to_the_minute) == (account.your_minutes() == game.mystery.night.minutes)
+  }
+
   if game.phase() != :found { return none }
   yours = game.account.your_minutes()
   is_mostly_theirs = game.account.their_minutes() > yours

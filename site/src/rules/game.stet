@@ -201,6 +201,23 @@ pub fn Game.phase(self) -> Phase {
       and (not @do_they_have_keys() or @has_asked and @retraced() == @their_steps())
   }
 
+  // Nor are they kept from you. Only keys that you've disowned have to be followed and asked for.
+  claim (result != :remembering) == every thing: Thing { @fit(thing) is :in_register | :disowned }
+  claim if result != :remembering and @searched.has(@mystery.hiding_place) {
+    if @account.disowned.has(@mystery.hiding_place) {
+      result
+        == if @followed < @their_steps().size {
+          Phase.retracing
+        } else if @has_asked {
+          :found
+        } else {
+          :asking
+        }
+    } else {
+      result == :found
+    }
+  }
+
   if not register.is_complete(@mystery.night, @account) { return :remembering }
   if not @searched.has(@mystery.hiding_place) { return :searching }
   if not @do_they_have_keys() { return :found }
@@ -235,15 +252,24 @@ pub fn Game.can_search(self, thing: Thing) -> Bool {
 // The keys belong to whoever did the act in which they were put down.
 pub fn Game.do_they_have_keys(self) -> Bool { @account.disowned.has(@mystery.hiding_place) }
 
-pub fn Game.retraced(self) -> List<Act> { @their_steps()[..@followed] }
+pub fn Game.retraced(self) -> List<Act> {
+  claim result.size == @followed and result.all_distinct(act => act.thing)
+
+  @their_steps()[..@followed]
+}
 
 // Their trail follows the order of your denials, so that it doesn't give the true order away. It
 // straightens out as it's retraced.
 pub fn Game.their_trail(self) -> List<Thing> {
   claim every thing: Thing { result.has(thing) == @account.disowned.has(thing) }
+  claim result.all_distinct(thing => thing)
 
   retraced = @retraced().map(act => act.thing)
-  retraced + @account.disowned.filter(thing => not retraced.has(thing))
+  rest = @account.disowned.filter(thing => not retraced.has(thing))
+  prove retraced.all_distinct(thing => thing)
+  prove rest.all_distinct(thing => thing)
+  prove every thing in rest { not retraced.has(thing) }
+  retraced + rest
 }
 
 pub fn Game.their_next_step(self) -> Act? { @their_steps().get(@followed) }
@@ -257,6 +283,12 @@ fn steps_of_other(night: Night, account: Account) -> List<Act> {
   }
 
   claim every thing in account.disowned { result.has(night.act(thing)) }
+
+  // They did each thing once, in the night's own order.
+  claim result.all_distinct(act => act.thing)
+  claim every i in 1..result.size {
+    night.turn(result[i - 1].thing) < night.turn(result[i].thing)
+  }
 
   night.order.filter(thing => account.disowned.has(thing)).map(thing => night.act(thing))
 }

@@ -39,6 +39,11 @@ pub fn Night.turn(self, thing: Thing) -> Int {
 // Each thing comes off on the hands, and marks whatever they touch next. Returns the thing whose
 // mark is on this one, or none for the night's first, which has only the rain on it.
 pub fn Night.mark_on(self, thing: Thing) -> Thing? {
+  claim (result is none) == (thing == @order[0])
+  claim every i in 1..@order.size {
+    if @order[i] == thing { result == @order[i - 1] }
+  }
+
   turn = @turn(thing)
   if turn == 0 { none } else { @order[turn - 1] }
 }

@@ -19,6 +19,13 @@ pub fn fit(night: Night, account: Account, thing: Thing) -> Fit {
     account.story[i].thing == thing and matches_the_night(night, account, i)
   }
 
+  // You're told "No" only when you've said that it was done some other way.
+  claim (result == :wrong_way)
+    == any act in account.story { act.thing == thing and act != night.act(thing) }
+
+  // You're never told that you've run out of minutes while you have them.
+  claim if result == :past_midnight { account.your_minutes() > night.minutes }
+
   if account.disowned.has(thing) { return :disowned }
   position = account.position(thing) else return :unexplained
   if account.story[position] != night.act(thing) { return :wrong_way }
@@ -79,6 +86,37 @@ pub proof fn never_overruns(night: Night, account: Account) {
   claim account.your_minutes() <= night.minutes
 
   if account.story.last() is some(act) { prove fit(night, account, act.thing) == :in_register }
+}
+
+// No minute is lost or counted twice, so the other figure always ends up with some of them.
+pub proof fn every_minute_is_somebodys(night: Night, account: Account) {
+  require is_complete(night, account)
+  claim account.your_minutes() + account.their_minutes() == 33
+  claim not account.disowned.is_empty()
+
+  never_overruns(night, account)
+  told = account.story.map(act => act.thing) + account.disowned
+  prove every thing: Thing { account.mentions(thing) }
+  prove every thing: Thing { told.has(thing) }
+  prove told.all_distinct(thing => thing)
+  same_things_take_as_long(told, Thing.all)
+  prove Thing.all.sum(thing => thing.minutes) == 33
+  prove told.sum(thing => thing.minutes) == account.your_minutes() + account.their_minutes()
+}
+
+proof fn same_things_take_as_long(these: [Thing], those: [Thing]) {
+  require these.all_distinct(thing => thing) and those.all_distinct(thing => thing)
+  require every thing: Thing { these.has(thing) == those.has(thing) }
+  claim these.sum(thing => thing.minutes) == those.sum(thing => thing.minutes)
+
+  if these.size > 0 {
+    others = those.filter(thing => thing != these[0])
+    prove those.has(these[0]) and not these[1..].has(these[0])
+    prove those.sum(thing => thing.minutes) == these[0].minutes + others.sum(thing => thing.minutes)
+    same_things_take_as_long(these[1..], others)
+  } else {
+    prove if those.size > 0 { these.has(those[0]) }
+  }
 }
 
 // Whatever you choose to disown, the truth about the rest is accepted if there's time for it.
