@@ -6,6 +6,8 @@ import ./acts { telling }
 import ./things { residue }
 
 pub fn prompt(game: Game) -> Text {
+  claim never panics
+
   match game.phase() {
     :remembering => remembering(game)
     :searching => "Every minute of the night is somebody’s now. So where did the keys go?"
@@ -17,8 +19,20 @@ pub fn prompt(game: Game) -> Text {
 
 // Speaks of the first place where the account parts from the night.
 fn remembering(game: Game) -> Text {
+  proved require any thing: Thing { game.fit(thing) is not :in_register | :disowned }
+
   (night, story) = (game.mystery.night, game.account.story)
   position = story.find_where(act => game.fit(act.thing) != :in_register) else story.size
+  prove 0 <= position <= story.size
+  prove if position < story.size {
+    not is_told_before(game.account, story[position].thing, position)
+  }
+
+  prove every thing: Thing {
+    if is_told_before(game.account, thing, position) { game.fit(thing) is :in_register | :disowned }
+  }
+
+  prove any thing in night.order { not is_told_before(game.account, thing, position) }
   due = night.order.first_where(thing => not is_told_before(game.account, thing, position))
     else panic("an incomplete account leaves something out")
   told = story.get(position)?.thing else return onward(game, night.mark_on(due))

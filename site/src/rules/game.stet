@@ -60,6 +60,7 @@ pub fn replay(take mystery: Mystery, moves: [Move]) -> Game {
   claim identical(result, played_through(mystery, moves))
   claim identical(result.mystery, mystery)
   claim every thing in result.account.disowned { moves.has(:disown(thing)) }
+  claim never panics
 
   var game = Game(mystery)
   for at, move in moves {

@@ -37,6 +37,7 @@ pub fn Facts.all_allow(self, night: Night, place: Thing) -> Bool {
 // suffice. So no run of bad luck can leave a night unsolvable.
 pub fn Mystery.new(seed: Seed) -> Mystery {
   claim identical(result.night, Night(seed))
+  claim never panics
 
   night = Night(seed)
   var dice = random.stream(seed, 1)
