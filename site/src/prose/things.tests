@@ -15,3 +15,7 @@ test "what the caption says is on your hands is the mark to look for" {
 }
 
 expect residue(none) == "rain"
+
+expect Thing.all.map(thing => "{marked_part(thing)}").join(", ")
+  == "collar, top envelope, cold tap, handle, top rail, lid, mantelpiece, pot, "
+    + "top post, cat’s collar, rim, frame, sill, spine"

@@ -17,6 +17,13 @@ test "a drawer gives up its clue only once it's open" {
     "They aren’t in the kitchen.",
     "They were put down before the fire.",
   ]
+
+  for (drawer, found) in [
+    ("kitchen", "egg timer"), ("sideboard", "cassette"), ("washstand", "note"),
+    ("bedside", "diary"),
+  ] {
+    expect tab.has_text(css(".clues li", showing: "{drawer} drawer"), found)
+  }
 }
 
 test "a wrong place is crossed off, and the search waits while the account is incomplete" {
