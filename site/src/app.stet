@@ -1,4 +1,5 @@
 import site
+import widgets/dialog
 import ./art/screens { Screens }
 import ./views/caption { Caption }
 import ./views/masthead { Masthead }
@@ -8,6 +9,9 @@ import ./views/strip { Strip }
 import ./state
 
 const config = site.Config { base: "./" }
+
+// Forgetting a morning is the one thing that can't be taken back, so no handler does it unasked.
+claim before state.forget(_) { dialog.confirm returned true }
 
 view Page() {
   <main class="sheet light">

@@ -1,4 +1,4 @@
-import test_tabs { css, open_blank_tab, open_tab }
+import test_tabs { BrowserTab, css, open_blank_tab, open_tab }
 import ./player { say, tell }
 
 with test_tabs
@@ -71,4 +71,53 @@ test "the game can be played with a damaged save, or with no room to save" {
   tab.visit("/")
   tell(tab, 3)
   expect tab.is_visible("4 of 22 minutes")
+}
+
+fn open_with_saved(saved_moves: [Str]) -> BrowserTab {
+  tab = open_blank_tab()
+  shelf = `{"latest":1,"moves":[[1,[` + saved_moves.join(",") + `]]],"endings":[]}`
+  tab.store(:local, "you-came-in", shelf)
+  tab.visit("/")
+  tab
+}
+
+test "a morning that the first version saved is still read" {
+  tab = open_with_saved([
+    `{"recall":{"thing":"post","way":"second"}}`,
+    `{"recall":{"thing":"coat","way":"third"}}`,
+    `{"reorder":["coat",0]}`,
+    `{"open":"kitchen_door"}`,
+    `{"disown":"tap"}`,
+    `{"disown":"cup"}`,
+    `{"take_back":"tap"}`,
+  ])
+
+  expect tab.texts(css(".story .is-in_register b")) == ["coat", "post"]
+  expect tab.texts(css(".lane.theirs b")) == ["cup"]
+}
+
+test "a save that was edited by hand gets only its fair moves" {
+  tab = open_with_saved([
+    `{"recall":{"thing":"coat","way":"third"}}`,
+    `{"reorder":["coat",9007199254740991]}`,
+    `{"open":"front_room_door"}`,
+    `{"disown":"record"}`,
+    `{"search":"record"}`,
+    `{"follow":{"thing":"record","way":"first"}}`,
+    `"ask"`,
+  ])
+
+  expect tab.texts(css(".totals span")) == ["You", "1 of 22 minutes", "Not you", "0 minutes"]
+  expect tab.texts(css(".thing")) == ["coat", "post"] and tab.count(css(".car.in-register")) == 0
+}
+
+test "two tabs can take turns at one night" {
+  (tab, other) = (open_tab("/"), open_tab("/"))
+  say(tab, "coat", "I went through the pockets")
+  say(other, "post", "That wasn’t me")
+  tab.click("Open the kitchen door")
+  say(other, "cup", "That wasn’t me")
+  for player in [tab, other] {
+    expect player.texts(css(".totals span")) == ["You", "1 of 22 minutes", "Not you", "6 minutes"]
+  }
 }

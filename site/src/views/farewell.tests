@@ -53,3 +53,14 @@ test "the other figure is met where their trail ends" {
   tab = reach_the_keys(["cup", "record", "fire", "cat"])
   expect tab.has_text(css(".leaf"), "They’re on the landing, where you left them.")
 }
+
+test "face to face with them, you can still take it back, and own up to the keys" {
+  set_time_limit(120s)
+  tab = reach_the_keys(["cup", "record", "fire", "bath"])
+  say(tab, "record", "Take it back")
+  tab.click("I played a record out loud")
+  for _ in 0..7 { tab.click("← Earlier") }
+  tab.click("The keys")
+  expect tab.texts(css("h2")) == ["Where You Left Them"]
+  expect tab.texts(css(".lane.theirs b")) == ["cup", "fire", "bath"]
+}
