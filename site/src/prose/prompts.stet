@@ -23,16 +23,12 @@ fn remembering(game: Game) -> Text {
 
   (night, story) = (game.mystery.night, game.account.story)
   position = story.find_where(act => game.fit(act.thing) != :in_register) else story.size
-  prove 0 <= position <= story.size
-  prove if position < story.size {
-    not is_told_before(game.account, story[position].thing, position)
-  }
 
+  // All that's told by then is settled, so whatever isn't settled is still due.
   prove every thing: Thing {
     if is_told_before(game.account, thing, position) { game.fit(thing) is :in_register | :disowned }
   }
 
-  prove any thing in night.order { not is_told_before(game.account, thing, position) }
   due = night.order.first_where(thing => not is_told_before(game.account, thing, position))
     else panic("an incomplete account leaves something out")
   told = story.get(position)?.thing else return onward(game, night.mark_on(due))

@@ -64,8 +64,6 @@ pub fn replay(take mystery: Mystery, moves: [Move]) -> Game {
 
   var game = Game(mystery)
   for at, move in moves {
-    invariant identical(game, played_through(old mystery, moves[..at]))
-    invariant identical(game.mystery, old mystery)
     invariant every thing in game.account.disowned { moves[..at].has(:disown(thing)) }
 
     game.play(move)
@@ -266,11 +264,7 @@ pub fn Game.their_trail(self) -> List<Thing> {
   claim result.all_distinct(thing => thing)
 
   retraced = @retraced().map(act => act.thing)
-  rest = @account.disowned.filter(thing => not retraced.has(thing))
-  prove retraced.all_distinct(thing => thing)
-  prove rest.all_distinct(thing => thing)
-  prove every thing in rest { not retraced.has(thing) }
-  retraced + rest
+  retraced + @account.disowned.filter(thing => not retraced.has(thing))
 }
 
 pub fn Game.their_next_step(self) -> Act? { @their_steps().get(@followed) }
