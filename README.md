@@ -30,30 +30,53 @@ part of a room just as a remembered one does, and a door that you've opened stay
 
 The rules are in site/src/rules, which has no vars or views. `stet prove` proves these of it.
 
-- **One true night.** It's made from the seed alone, has each thing in it once, and no move changes it.
+- **One true night.** It's made from the seed alone, and has each thing in it once. A game is that
+  night with your moves played in turn, and no list of moves changes the night or makes it panic.
 - **The clues suffice.** The four drawers' facts are all true of the keys' place, and together rule
-  out every other. Going from mark to mark can only give the true order.
+  out every other. By the time that you may search, all four will open. Going from mark to mark
+  gives the true order, and no other.
+- **You're never stuck.** From any muddle, there are moves that end with the keys, and any complete
+  account leads to them as it stands. If the rooms that you can reach are settled and there are
+  others, a door can be opened.
 - **The truth is accepted.** Whatever you disown, a true account of the rest is complete if it fits
-  your minutes, and no account that runs over them is. If the rooms that you can reach are settled
-  and there are others, a door can be opened.
+  your minutes, and no account that runs over them is. A complete one shares out all 33 minutes.
 - **The inks don't lie.** A recollection is in register exactly when it's what was done, it's over
-  by midnight, and everything before it has been told earlier or disowned. A door or a drawer opens
-  only while it's solid.
-- **Disowning an act gives its minutes back,** and gives them to the other figure, once.
-- **The other figure does only what you've disowned,** and all of that. If they have the keys, you
-  get them only by retracing every step and asking, and then they never refuse.
+  by midnight, and everything before it has been told earlier or disowned. It's judged the wrong way
+  exactly when it isn't what was done.
+- **A door or a drawer opens just while it's solid,** which is when its own room is settled, or for
+  the stair gate, the kitchen and the front room. Nothing is said or opened in a shut room.
+- **Disowning an act takes its minutes out of your story,** and gives them to the other figure, once.
+- **A move changes only what it's about.** The rest of your story and your other denials stay as
+  they were, in their order.
+- **The other figure does only what you've disowned,** and all of that, once each. If they have the
+  keys, you get them only by retracing every step in the night's order and asking, and then they
+  never refuse.
 - **Any recollection or denial can be taken back,** even after the ending.
+- **The ending fits the morning:** who had the keys, who has more minutes, and whether you kept none
+  of yours or used them all.
+- **Recording a move** adds it to the end of its night's list, and leaves the other nights alone.
 
-These are only tested.
+Two things outside that folder are proved too. Choosing the caption never panics, and the page calls
+`forget` only after a dialog is confirmed. The second assumes Stet's experimental model of a page.
 
-- That the steps above add up to a game that can be won from any muddle. A test player finishes
-  generated games, taking the order from the marks and the place from the drawers.
-- Which ending you get, and that a night's route through the house makes sense.
-- All that the page shows and does: the wording of the clues, the inks, the strip, the footprints,
-  the captions, saving, a second tab, and a phone's screen.
+The proofs stop at values. They don't say what a sentence means or what's drawn, or that state.stet
+and the views hand the rules the right seed and moves. These are only tested.
 
-No check can show that a person will read the prose as it's meant. Tests show only that every act
-has its own evidence, and that every mark shares a word with just one thing's description.
+- **That a night stays the same from one version to the next.** One checksum covers all 9,999, with
+  their clues. If it fails, mend the code and leave the checksum.
+- **That the clues suffice as they're worded,** and that none suffices alone, on all 9,999 nights.
+- **That words and drawings belong to their acts:** the evidence, memory and drawing of all 42 acts,
+  all 14 marks, and all six endings. A drawing is known by a label on its telltale shape, so a shape
+  that's redrawn under the same label has to be checked by eye.
+- **That the page tells you enough.** A test player wins three nights, which have all 42 acts between
+  them, from the page's words alone. Another gets out of generated muddles by obeying the caption.
+- That a night's route through the house makes sense, and which reason is given for a true
+  recollection that's out of place.
+- All else that the page shows and does: the inks sliding, the buttons, the strip, the footprints,
+  the browser's storage, old and edited saves, a second tab, and a phone's screen.
+
+No check can show that a person will read the prose as it's meant. The tests compare it with one
+careful reading, which is written out by hand in site/src/reader.tests.
 
 ## The code
 
