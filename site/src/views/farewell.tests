@@ -60,7 +60,6 @@ test "face to face with them, you can still take it back, and own up to the keys
   say(tab, "record", "Take it back")
   tab.click("I played a record out loud")
   for _ in 0..7 { tab.click("← Earlier") }
-  tab.click("The keys")
   expect tab.texts(css("h2")) == ["Where You Left Them"]
   expect tab.texts(css(".lane.theirs b")) == ["cup", "fire", "bath"]
 }
