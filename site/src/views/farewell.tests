@@ -63,3 +63,25 @@ test "face to face with them, you can still take it back, and own up to the keys
   expect tab.texts(css("h2")) == ["Where You Left Them"]
   expect tab.texts(css(".lane.theirs b")) == ["cup", "fire", "bath"]
 }
+
+test "whichever kind of move brings you to an ending, you get to read it" {
+  set_time_limit(120s)
+  tab = reach_the_keys(["cup", "fire", "bath"])
+  expect tab.texts(css("h2")) == ["Where You Left Them"]
+  (thing, clicks, heading) = each(
+    ("window", "Take it back, I opened the window", "Where You Left Them"),
+    ("cat", "I fed the cat, I dried the cat", "Where You Left Them"),
+    ("cat", "← Earlier, Later →", "Where You Left Them"),
+    ("cat", "Take it back, That wasn’t me", "Where You Left Them"),
+    ("chair", "That wasn’t me, Look at the post, That wasn’t me", "The Lodger"),
+  )
+
+  // Until the last click there's no new ending, so the close-up stays.
+  tab.click("Look at the {thing}")
+  for words in clicks.split_text(", ") {
+    expect tab.is_visible("Take it back")
+    tab.click(words)
+  }
+
+  expect tab.texts(css("h2")) == [heading]
+}
