@@ -63,6 +63,7 @@ pub fn play(move: Move) {
   after = @game.after(move)
   if after == @game { return }
   (played, reached) = (@seed, ending_of(after))
+  if reached is not none and reached != ending_of(@game) { @leaf = :clues }
   @saved.change(shelf => shelf.record(played, move, reached))
 }
 
@@ -79,11 +80,6 @@ pub fn search(thing: Thing) {
 pub fn follow(act: Act) {
   play(:follow(act))
   if @phase == :asking { @leaf = :clues }
-}
-
-pub fn ask() {
-  play(:ask)
-  @leaf = :clues
 }
 
 pub fn turn_to(chosen: Leaf) { @leaf = chosen }

@@ -6,7 +6,7 @@ pub view Caption() {
   <div class="caption" tabindex="-1">
     <p role="status">{prompt(state.game)}</p>
     if state.phase == :asking {
-      <button class="press" on.click={state.ask()}>"Ask them for the keys"</button>
+      <button class="press" on.click={state.play(:ask)}>"Ask them for the keys"</button>
     } else if state.phase is :remembering | :searching and state.openable.first() is some(latch) {
       <button class="press" on.click={state.open(latch)}>"Open the {latch.title}"</button>
     } else if state.phase == :searching and state.leaf != :clues {

@@ -31,7 +31,7 @@ pub view Meeting() {
     "They’re made of {state.account.their_minutes()} minutes that you didn’t want, "
     "and they don’t seem to hold it against you."
   </p>
-  <button class="press" on.click={state.ask()}>"“Have you seen my keys?”"</button>
+  <button class="press" on.click={state.play(:ask)}>"“Have you seen my keys?”"</button>
 }
 
 pub view Farewell(ending: Ending) {
