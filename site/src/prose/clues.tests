@@ -18,3 +18,8 @@ test "on every night, the four sentences leave just the place where the keys are
     expect left[0].filter(place => left.all(places => places.has(place))) == [mystery.hiding_place]
   }
 }
+
+// The fire suits the first night's other three clues, but the keys are with the record.
+test "the diary can't be taken to say that the keys are in front of the fire" {
+  expect meaning(:diary, Mystery(1).facts) == "They were put down before anyone got to the fire."
+}
