@@ -97,8 +97,19 @@ pub fn sources_of(words: Str) -> List<Thing> {
   Thing.all.filter(thing => " {words}".contains(" {telltales[Int(thing)]}"))
 }
 
+const words_of_place = ["at", "before", "behind", "beside", "by", "in", "near", "on", "past", "with"]
+
 // The places that a drawer's sentence leaves open, to someone who knows the night's order.
 pub fn read_clue(sentence: Str, order: [Thing]) -> List<Thing> {
+  // If it can be taken to say where the keys are, somebody will take it so.
+  named = order.filter(
+    thing => words_of_place.any(word => sentence.contains(" {word} the {thing.name}."))
+  )
+
+  named + read_as_meant(sentence, order)
+}
+
+fn read_as_meant(sentence: Str, order: [Thing]) -> List<Thing> {
   for (least, most) in [(1, 2), (3, 4)] {
     if sentence == "They’re with a thing that took {least} or {most} minutes." {
       return order.filter(thing => least <= thing.minutes <= most)
