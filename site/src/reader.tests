@@ -124,7 +124,7 @@ fn read_as_meant(sentence: Str, order: [Thing]) -> List<Thing> {
 
   for turn, thing in order {
     if sentence == "They’re still jingling after the {thing.name}." { return order[turn + 1..] }
-    if sentence == "They were put down before the {thing.name}." { return order[..turn] }
+    if sentence == "They were put down before anyone got to the {thing.name}." { return order[..turn] }
   }
 
   panic("a clue that can't be read")

@@ -17,6 +17,6 @@ pub fn meaning(clue: Clue, facts: Facts) -> Text {
     :timer => "They’re with a thing that took 3 or 4 minutes."
     :tape => "They’re still jingling after the {facts.still_had_after.name}."
     :note => "They aren’t {whereabouts(facts.not_in)}."
-    :diary => "They were put down before the {facts.gone_before.name}."
+    :diary => "They were put down before anyone got to the {facts.gone_before.name}."
   }
 }

@@ -7,7 +7,7 @@ expect Clue.all.map(clue => meaning(clue, Mystery(2).facts)) == [
   "They’re with a thing that took 1 or 2 minutes.",
   "They’re still jingling after the fern.",
   "They aren’t on the landing.",
-  "They were put down before the window.",
+  "They were put down before anyone got to the window.",
 ]
 
 test "on every night, the four sentences leave just the place where the keys are" {

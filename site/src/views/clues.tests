@@ -15,7 +15,7 @@ test "a drawer gives up its clue only once it's open" {
     "They’re with a thing that took 3 or 4 minutes.",
     "They’re still jingling after the coat.",
     "They aren’t in the kitchen.",
-    "They were put down before the fire.",
+    "They were put down before anyone got to the fire.",
   ]
 
   for (drawer, found) in [
