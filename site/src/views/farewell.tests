@@ -48,6 +48,12 @@ test "each ending has its own title, last words and picture" {
   expect tab.count(css(".occupant")) == if heading == "The Passenger Seat" { 2 } else { 1 }
 }
 
+test "someone who was only ever downstairs isn't heard upstairs" {
+  set_time_limit(120s)
+  tab = reach_the_keys(["cup", "chair", "fire"])
+  expect tab.has_text(css(".last-words"), "As you lock up, somebody indoors turns over")
+}
+
 test "the other figure is met where their trail ends" {
   set_time_limit(120s)
   tab = reach_the_keys(["cup", "record", "fire", "cat"])
