@@ -17,7 +17,7 @@ pub fn last_words(ending: Ending) -> Text {
       + "On your way out you call goodbye, and leave the hall light on."
     :to_the_minute => "From the door to the pillow, you can vouch for every minute. "
       + "It’s a perfect account, and there’s no room in it for anyone. "
-      + "As you lock up, somebody upstairs turns over, very considerately, and goes back to sleep."
+      + "As you lock up, somebody indoors turns over, very considerately, and goes back to sleep."
     :lodger =>
       "They did more last night than you did, and they seem to know where everything goes. "
         + "You find that you don’t mind. The house was getting to be too much for one. "
