@@ -1,5 +1,5 @@
 import test_tabs { css, open_blank_tab, open_tab }
-import ./player { tell }
+import ./player { say, tell }
 
 with test_tabs
 
@@ -34,4 +34,15 @@ test "clicking about at random never breaks the page" {
   tab = open_tab("/")
   tell(tab, each(0, 14), denying: ["cup", "record", "fire"])
   tab.run_random_steps(40)
+}
+
+test "in a narrow window, a button that you tab back to comes out from under the picture" {
+  set_time_limit(120s)
+  tab = open_tab("/")
+  tab.resize(880, 900)
+  for thing in ["coat", "post"] { say(tab, thing, "That wasn’t me") }
+  tab.focus(css(".lane.theirs li:first-child .block"))
+  for _ in 0..8 { tab.press("shift+tab") }
+  expect tab.is_focused("Open the kitchen door")
+  expect not tab.bounding_box("Open the kitchen door").overlaps(tab.bounding_box(css(".frame")))
 }
