@@ -46,3 +46,26 @@ test "in a narrow window, a button that you tab back to comes out from under the
   expect tab.is_focused("Open the kitchen door")
   expect not tab.bounding_box("Open the kitchen door").overlaps(tab.bounding_box(css(".frame")))
 }
+
+test "whatever the window, each control that you tab to is in sight" {
+  set_time_limit(120s)
+  (width, height) = each((360, 640), (640, 720), (880, 900), (844, 390), (1024, 600))
+  tab = open_tab("/")
+  tab.resize(width, height)
+  tab.set_reduced_motion(true)
+  tell(tab, 1)
+  say(tab, "post", "That wasn’t me")
+
+  // From the strip up to the picture, and down again. The leaf itself may be taller than the
+  // window.
+  tab.focus(css(".lane.theirs .block"))
+  for (key, goal) in [("shift+tab", ".picture :focus"), ("tab", ".lane.theirs :focus")] {
+    while tab.count(css(goal)) == 0 {
+      tab.press(key)
+      if tab.count(css(".leaf:focus, .picture :focus")) > 0 { continue }
+      control = tab.bounding_box(css(":focus"))
+      expect 0.0 < control.y + control.height / 2.0 < F64(height)
+      expect not control.overlaps(tab.bounding_box(css(".frame")))
+    }
+  }
+}
