@@ -90,4 +90,7 @@ svg { display: block; width: 100%; overflow: visible }
 
 @media (max-width: 56rem) and (orientation: portrait) {
   .frame { position: sticky; top: -10vw; z-index: 2 }
+
+  /* What stays of the picture is 52vw high, and the keyboard's focus has to stop short of it. */
+  .frame ~ :global(* *) { scroll-margin-top: 54vw }
 }
