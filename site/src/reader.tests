@@ -97,7 +97,9 @@ pub fn sources_of(words: Str) -> List<Thing> {
   Thing.all.filter(thing => " {words}".contains(" {telltales[Int(thing)]}"))
 }
 
-const words_of_place = ["at", "before", "behind", "beside", "by", "in", "near", "on", "past", "with"]
+const words_of_place = [
+  "at", "before", "behind", "beside", "by", "in", "near", "on", "past", "with",
+]
 
 // The places that a drawer's sentence leaves open, to someone who knows the night's order.
 pub fn read_clue(sentence: Str, order: [Thing]) -> List<Thing> {
@@ -124,7 +126,9 @@ fn read_as_meant(sentence: Str, order: [Thing]) -> List<Thing> {
 
   for turn, thing in order {
     if sentence == "They’re still jingling after the {thing.name}." { return order[turn + 1..] }
-    if sentence == "They were put down before anyone got to the {thing.name}." { return order[..turn] }
+    if sentence == "They were put down before anyone got to the {thing.name}." {
+      return order[..turn]
+    }
   }
 
   panic("a clue that can't be read")
