@@ -26,6 +26,16 @@ pub fn fit(night: Night, account: Account, thing: Thing) -> Fit {
   // You're never told that you've run out of minutes while you have them.
   claim if result == :past_midnight { account.your_minutes() > night.minutes }
 
+  // A true recollection is blamed on its mark, or on a gap, just when that's what is wrong.
+  claim every i, act in account.story {
+    if act == night.act(thing) {
+      (result == :unexplained_mark)
+          == (night.mark_on(thing) is some(mark) and is_skipped(night, account, i, mark))
+        and (result is :unexplained_mark | :after_a_gap)
+          == any earlier: Thing { is_skipped(night, account, i, earlier) }
+    }
+  }
+
   if account.disowned.has(thing) { return :disowned }
   position = account.position(thing) else return :unexplained
   if account.story[position] != night.act(thing) { return :wrong_way }
@@ -59,6 +69,13 @@ spec fn matches_the_night(night: Night, account: Account, i: Int) -> Bool {
         any j in 0..i { account.story[j].thing == earlier }
       }
     }
+}
+
+// It came before the story's act `i`, but you've neither told it by then nor disowned it.
+spec fn is_skipped(night: Night, account: Account, i: Int, earlier: Thing) -> Bool {
+  night.turn(earlier) < night.turn(account.story[i].thing)
+    and not account.disowned.has(earlier)
+    and every j in 0..i { account.story[j].thing != earlier }
 }
 
 pub fn is_settled(night: Night, account: Account, thing: Thing) -> Bool {
