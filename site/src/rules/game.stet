@@ -253,6 +253,7 @@ pub fn Game.do_they_have_keys(self) -> Bool { @account.disowned.has(@mystery.hid
 
 pub fn Game.retraced(self) -> List<Act> {
   claim result.size == @followed and result.all_distinct(act => act.thing)
+  claim every i, act in result { @their_steps().get(i) == act }
 
   @their_steps()[..@followed]
 }
@@ -262,6 +263,8 @@ pub fn Game.retraced(self) -> List<Act> {
 pub fn Game.their_trail(self) -> List<Thing> {
   claim every thing: Thing { result.has(thing) == @account.disowned.has(thing) }
   claim result.all_distinct(thing => thing)
+  claim if @followed == 0 { result == @account.disowned }
+  claim every i, act in @retraced() { result.get(i) == act.thing }
 
   retraced = @retraced().map(act => act.thing)
   retraced + @account.disowned.filter(thing => not retraced.has(thing))

@@ -21,3 +21,10 @@ test "the other figure has footprints and ink only for what's disowned" {
   for thing in ["coat", "post"] { say(tab, thing, "Take it back") }
   expect tab.count(css(".them *")) == 0
 }
+
+test "their trail goes in the order of your denials, and they stand at its end" {
+  tab = open_tab("/")
+  for thing in ["post", "coat"] { say(tab, thing, "That wasn’t me") }
+  expect tab.texts(css(".lane.theirs b")) == ["post", "coat"]
+  expect tab.attribute(css(".them .figure"), "transform") == "translate(466 612) scale(-1 1)"
+}
