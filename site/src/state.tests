@@ -51,6 +51,24 @@ test "beginning again asks first, and shuts the doors in every tab" {
   expect other.texts(css("h2")) == ["The coat"]
 }
 
+test "beginning again forgets that night, and keeps the others and the endings found" {
+  set_time_limit(120s)
+  tab = open_tab("/")
+  tell(tab, 14, denying: ["cup", "fire", "chair"])
+  tab.click("Search the record")
+  say(tab, "bath", "That wasn’t me")
+  tab.click("Lose them again")
+  expect tab.value("Night no.") != "1"
+  say(tab, "coat", "That wasn’t me")
+  tab.click("Begin again")
+  tab.click("Forget it")
+  tab.reload()
+  expect tab.count(css(".lane.theirs b")) == 0
+  tab.visit("/?night=1")
+  tab.click("The keys")
+  expect tab.texts(css("h2")) == ["Where You Left Them"] and tab.is_visible("2 of 6 endings found")
+}
+
 test "two tabs can play different nights at once" {
   (tab, other) = (open_tab("/"), open_tab("/?night=2"))
   say(tab, "coat", "That wasn’t me")
