@@ -46,3 +46,12 @@ test "a block can be dragged, and 22 minutes of blocks end at midnight" {
   tab.drag(css(".story b", text: "fern"), css(".story b", text: "coat"))
   expect tab.texts(css(".story b"))[..4] == ["fern", "coat", "post", "cup"]
 }
+
+test "a block can be carried later by the keys alone" {
+  set_time_limit(120s)
+  tab = open_tab("/")
+  tell(tab, 4)
+  tab.press_in(css(".story li:first-child .sortable-handle"), "space")
+  for key in ["right", "right", "space"] { tab.press(key) }
+  expect tab.texts(css(".story b")) == ["post", "fern", "coat", "cup"]
+}
