@@ -9,6 +9,25 @@ being done last night. You were only awake in it for about 20.
 It's a web page of HTML and SVG, written in Stet. Stet's pages are experimental, and this one has
 only been tried in Chromium.
 
+## Open questions
+
+The spec doesn't settle these. Each says what the page does, and then what it might do.
+
+- **Should a denial open doors?** It settles a room as a true memory does, so you can reach every
+  drawer without remembering anything. A room could need one memory, at the cost of the ending in
+  which none of it was you.
+- **Should an act that's told too late be in register?** Tell the first night's fire before its fern,
+  and only the fire is blamed. The fern lines up, and the kitchen drawer can open. Both could be
+  blamed, but then one early guess would unsettle all that follows, and some saved doors would shut.
+- **Should the yellow footprints show the way?** They go in the order of your denials until they're
+  retraced, so someone who follows them may be told "Not yet". In the true order, they'd give it away.
+- **Should retracing survive a change to your own story?** Any change starts it over, even after the
+  ending, and even if you change it back. It could start over only when your denials change.
+- **Should the clues stay on show?** Once you've found the keys' place they give way to the last
+  scenes, so a drawer that's opened after that shows nothing. They could be listed underneath.
+- **Should each night be saved by itself?** If one move in a save can't be read, every night starts
+  blank, and the old text is set aside. With a save for each, only that night would.
+
 ## How to play
 
 - **Look at something blue.** It shows what was done to it, and bears a mark from whatever was
@@ -42,18 +61,20 @@ The rules are in site/src/rules, which has no vars or views. `stet prove` proves
   your minutes, and no account that runs over them is. A complete one shares out all 33 minutes.
 - **The inks don't lie.** A recollection is in register exactly when it's what was done, it's over
   by midnight, and everything before it has been told earlier or disowned. It's judged the wrong way
-  exactly when it isn't what was done.
+  exactly when it isn't what was done. A true one is blamed on its mark, or on a gap, exactly when
+  that's what has been skipped.
 - **A door or a drawer opens just while it's solid,** which is when its own room is settled, or for
   the stair gate, the kitchen and the front room. Nothing is said or opened in a shut room.
 - **Disowning an act takes its minutes out of your story,** and gives them to the other figure, once.
-- **A move changes only what it's about.** The rest of your story and your other denials stay as
-  they were, in their order.
+- **A move leaves the rest of your account alone.** Your other recollections and denials stay as
+  they were, in their order. But any change to it starts the retracing over.
 - **The other figure does only what you've disowned,** and all of that, once each. If they have the
   keys, you get them only by retracing every step in the night's order and asking, and then they
-  never refuse.
+  never refuse. Their trail is in the order of your denials until you start, and then begins with
+  the steps that you've retraced.
 - **Any recollection or denial can be taken back,** even after the ending.
-- **The ending fits the morning:** who had the keys, who has more minutes, and whether you kept none
-  of yours or used them all.
+- **The ending fits the morning:** who had the keys, who has more minutes, whether you kept none,
+  and, if the keys and most of the night were yours, whether you used all your minutes.
 - **Recording a move** adds it to the end of its night's list, and leaves the other nights alone.
 
 Two things outside that folder are proved too. Choosing the caption never panics, and the page calls
@@ -63,17 +84,17 @@ The proofs stop at values. They don't say what a sentence means or what's drawn,
 and the views hand the rules the right seed and moves. These are only tested.
 
 - **That a night stays the same from one version to the next.** One checksum covers all 9,999, with
-  their clues. If it fails, mend the code and leave the checksum.
+  their clues, as native code and as JavaScript. If it fails, mend the code and leave the checksum.
 - **That the clues suffice as they're worded,** and that none suffices alone, on all 9,999 nights.
 - **That words and drawings belong to their acts:** the evidence, memory and drawing of all 42 acts,
   all 14 marks, and all six endings. A drawing is known by a label on its telltale shape, so a shape
   that's redrawn under the same label has to be checked by eye.
 - **That the page tells you enough.** A test player wins three nights, which have all 42 acts between
   them, from the page's words alone. Another gets out of generated muddles by obeying the caption.
-- That a night's route through the house makes sense, and which reason is given for a true
-  recollection that's out of place.
+- That a night's route through the house makes sense, that a move which reaches a new ending shows
+  it, and that forgetting a night keeps the others.
 - All else that the page shows and does: the inks sliding, the buttons, the strip, the footprints,
-  the browser's storage, old and edited saves, a second tab, and a phone's screen.
+  the browser's storage, old and edited saves, a second tab, the keyboard, and a phone's screen.
 
 No check can show that a person will read the prose as it's meant. The tests compare it with one
 careful reading, which is written out by hand in site/src/reader.tests.

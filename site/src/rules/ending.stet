@@ -8,7 +8,7 @@ Ending is Json
 pub fn ending_of(game: Game) -> Ending? {
   claim (result is none) == (game.phase() != :found)
 
-  // An ending's words are true of the morning that it ends.
+  // The ending fits who had the keys, and who has more of the minutes.
   spec account = game.account
   claim if result is some(ending) {
     (ending is :handed_back | :passenger | :visitor)
