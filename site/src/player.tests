@@ -40,3 +40,19 @@ pub fn retrace(tab: BrowserTab, denied: [Str]) {
     if denied.has(thing) { say(tab, thing, "They {deed}") }
   }
 }
+
+// Disowns three acts against the night's order, tells the rest truly, and finds that the keys have
+// gone. The drawers are left shut.
+pub fn lose_the_keys_to_them(tab: BrowserTab) {
+  denied = ["fire", "record", "cup"]
+  tell(tab, 2)
+  for thing in denied { say(tab, thing, "That wasn’t me") }
+  for (thing, deed) in first_night[2..] {
+    if thing == "stairs" { tab.click("Pull open the stair gate") }
+    if thing == "bath" { tab.click("Pull open the bathroom door") }
+    if thing == "book" { tab.click("Pull open the bedroom door") }
+    if not denied.has(thing) { say(tab, thing, "I {deed}") }
+  }
+
+  say(tab, "record", "Look for the keys here")
+}

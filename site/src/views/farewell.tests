@@ -1,5 +1,5 @@
 import test_tabs { BrowserTab, css, open_tab }
-import ../player { first_night, retrace, say, tell }
+import ../player { first_night, lose_the_keys_to_them, retrace, say, tell }
 
 with test_tabs
 
@@ -90,4 +90,21 @@ test "whichever kind of move brings you to an ending, you get to read it" {
   }
 
   expect tab.texts(css("h2")) == [heading]
+}
+
+test "an ending comes back when what you took back is told again" {
+  set_time_limit(120s)
+  tab = open_tab("/")
+  lose_the_keys_to_them(tab)
+  retrace(tab, ["cup", "record", "fire"])
+  tab.click("Ask them for the keys")
+  expect tab.texts(css("h2")) == ["Still Warm"]
+  say(tab, "window", "Take it back")
+  tab.click("The keys")
+  expect tab.count(css("h2")) == 0 and tab.count(css(".car.in-register")) == 0
+  say(tab, "window", "I opened the window")
+  expect tab.texts(css("h2")) == ["Still Warm"]
+  tab.reload()
+  tab.click("The keys")
+  expect tab.texts(css("h2")) == ["Still Warm"]
 }
