@@ -150,17 +150,23 @@ pub fn Game.play(edit self, move: Move) {
 
   claim if move == :ask and old @phase() == :asking { @phase() == :found }
 
-  // No other move searches, follows or asks for you, and a changed account starts the trail over.
+  // No other move searches, follows or asks for you.
   claim every thing: Thing {
     @searched.has(thing)
       == ((old @searched).has(thing) or move == :search(thing) and old @phase() == :searching)
   }
 
-  claim if @account != old @account {
-    @followed == 0 and not @has_asked
-  } else {
+  // Retracing and asking start over when your denials change, and only then.
+  claim if have_same_denials(@account, old @account) {
     (@followed == old @followed or move is :follow(_) and old @phase() == :retracing)
       and @has_asked == (old @has_asked or move == :ask and old @phase() == :asking)
+  } else {
+    @followed == 0 and not @has_asked
+  }
+
+  // So nothing that you do to your story costs you a step that you've retraced.
+  claim if have_same_denials(@account, old @account) {
+    every i, act in old @retraced() { @retraced().get(i) == act }
   }
 
   var account = @account
@@ -181,6 +187,10 @@ pub fn Game.play(edit self, move: Move) {
     @followed = 0
     @has_asked = false
   }
+}
+
+spec fn have_same_denials(one: Account, other: Account) -> Bool {
+  every thing: Thing { one.disowned.has(thing) == other.disowned.has(thing) }
 }
 
 // The thing that a move says something about.
