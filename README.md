@@ -67,7 +67,11 @@ The rules are in site/src/rules, which has no vars or views. `stet prove` proves
   the stair gate, the kitchen and the front room. Nothing is said or opened in a shut room.
 - **Disowning an act takes its minutes out of your story,** and gives them to the other figure, once.
 - **A move leaves the rest of your account alone.** Your other recollections and denials stay as
-  they were, in their order. But any change to it starts the retracing over.
+  they were, in their order.
+- **Retracing and asking start over just when your denials change,** even if you then change them
+  back. Nothing else that you do to your story undoes a retraced step, or your asking. While the
+  account is incomplete you can't search, follow or ask, and there's no ending. Once it's complete
+  again, you're where you were.
 - **The other figure does only what you've disowned,** and all of that, once each. If they have the
   keys, you get them only by retracing every step in the night's order and asking, and then they
   never refuse. Their trail is in the order of your denials until you start, and then begins with

@@ -1,5 +1,5 @@
 import test_tabs { BrowserTab, css, open_blank_tab, open_tab }
-import ./player { say, tell }
+import ./player { lose_the_keys_to_them, say, tell }
 
 with test_tabs
 
@@ -113,6 +113,24 @@ test "a morning that the first version saved is still read" {
   expect tab.texts(css(".story .is-in_register b")) == ["coat", "post"]
   expect tab.texts(css(".lane.theirs b")) == ["cup"]
 }
+
+test "a save from when any change undid the retracing has all its progress" {
+  set_time_limit(120s)
+  tab = open_tab("/")
+  lose_the_keys_to_them(tab)
+  text = tab.stored(:local, "you-came-in") else panic("nothing was saved")
+
+  // That page made its player retrace the cup and the record twice.
+  (cup, record, fire) = (followed("cup"), followed("record"), followed("fire"))
+  retold = `{"take_back":"window"},{"recall":{"thing":"window","way":"first"}}`
+  later = "{cup},{record},{retold},{cup},{record},{fire},\"ask\""
+  tab.store(:local, "you-came-in", text.replace("]]]", ",{later}]]]"))
+  tab.reload()
+  tab.click("The keys")
+  expect tab.texts(css("h2")) == ["Still Warm"]
+}
+
+fn followed(thing: Str) -> Text { `{"follow":{"thing":"` + thing + `","way":"first"}}` }
 
 test "a save that was edited by hand gets only its fair moves" {
   tab = open_with_saved([

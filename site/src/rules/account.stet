@@ -72,6 +72,9 @@ pub fn Account.disown(edit self, thing: Thing) {
 pub fn Account.reorder(edit self, thing: Thing, to: Int) {
   claim is_permutation(@story, old @story) and @disowned == old @disowned
   claim @story_without(thing) == old @story_without(thing)
+  claim if 0 <= to < @story.size and (old @story).any(act => act.thing == thing) {
+    @story[to].thing == thing
+  }
 
   from = @position(thing) else return
   if not (0 <= to < @story.size) { return }

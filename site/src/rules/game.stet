@@ -181,16 +181,26 @@ pub fn Game.play(edit self, move: Move) {
     :ask => if @phase() == :asking { @has_asked = true }
   }
 
-  // A different account makes a different figure, who has to be followed from the start.
-  if account != @account {
-    @account = account
+  // Different denials make a different figure, who has to be followed from the start.
+  if Thing.all.any(thing => account.disowned.has(thing) != @account.disowned.has(thing)) {
     @followed = 0
     @has_asked = false
+  } else {
+    proof same_denials_same_steps(@mystery.night, account, @account)
   }
+
+  @account = account
 }
 
 spec fn have_same_denials(one: Account, other: Account) -> Bool {
   every thing: Thing { one.disowned.has(thing) == other.disowned.has(thing) }
+}
+
+proof fn same_denials_same_steps(night: Night, one: Account, other: Account) {
+  require have_same_denials(one, other)
+  claim identical(steps_of_other(night, one), steps_of_other(night, other))
+
+  filter_same(night.order, thing => one.disowned.has(thing), thing => other.disowned.has(thing))
 }
 
 // The thing that a move says something about.

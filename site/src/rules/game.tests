@@ -59,7 +59,7 @@ test "there's no searching until the night is accounted for, and each place coun
   expect game.searched == [:cup, :record] and game.phase() == :found
 }
 
-test "their steps are retraced in the night's order, and start over if the account changes" {
+test "their steps are retraced in the night's order, and start over if the denials change" {
   var game = Game(Mystery(1))
   night = Night(1)
   detective.account_for_night(edit game, [:fire, :record, :cup])

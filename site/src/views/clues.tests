@@ -1,5 +1,5 @@
 import test_tabs { css, open_tab }
-import ../player { say, tell }
+import ../player { lose_the_keys_to_them, retrace, say, tell }
 
 with test_tabs
 
@@ -62,4 +62,32 @@ test "keys that were disowned have to be followed" {
   tab.click(each("Ask them for the keys", "“Have you seen my keys?”"))
   expect tab.count(css(".car.in-register")) == 1
   expect tab.texts(css("h2")) == ["Still Warm"]
+}
+
+test "the retracing waits while your story is out of order, and then goes on from where it was" {
+  set_time_limit(120s)
+  tab = open_tab("/")
+  lose_the_keys_to_them(tab)
+  retrace(tab, ["cup"])
+  say(tab, "window", "← Earlier")
+  tab.click("Look at the record")
+  expect not tab.is_visible("They played a record out loud")
+  say(tab, "window", "Later →")
+  expect tab.is_visible("They made tea and forgot it. And then?")
+  retrace(tab, ["record"])
+  expect tab.is_visible("They played a record out loud. And then?")
+}
+
+test "a change of denials starts the retracing over, even if it's undone" {
+  set_time_limit(120s)
+  tab = open_tab("/")
+  lose_the_keys_to_them(tab)
+  retrace(tab, ["cup", "record"])
+  say(tab, "fire", "Take it back")
+  tab.click("That wasn’t me")
+  retrace(tab, ["fire"])
+  expect tab.has_text(css(".verdict"), "they went somewhere else first")
+  expect tab.has_text(css(".caption"), "which came first?")
+  retrace(tab, ["cup"])
+  expect tab.is_visible("They made tea and forgot it. And then?")
 }
