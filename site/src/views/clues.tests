@@ -91,3 +91,17 @@ test "a change of denials starts the retracing over, even if it's undone" {
   retrace(tab, ["cup"])
   expect tab.is_visible("They made tea and forgot it. And then?")
 }
+
+test "a drawer that's opened after the keys' place is found still gives its clue" {
+  set_time_limit(120s)
+  tab = open_tab("/")
+  lose_the_keys_to_them(tab)
+  tab.click("Pull open the kitchen drawer")
+  expect tab.texts(css(".clues b")) == ["They’re with a thing that took 3 or 4 minutes."]
+  expect tab.count(css(".clues li"), showing: "Still shut.") == 3
+  retrace(tab, ["cup", "record", "fire"])
+  tab.click("Ask them for the keys")
+  tab.click("Pull open the bedside drawer")
+  expect tab.is_visible("They were put down before anyone got to the fire.")
+  expect tab.texts(css(".leaf h2")) == ["Still Warm"]
+}
