@@ -1,4 +1,4 @@
-import test_tabs { css, open_tab }
+import test_tabs { BrowserTab, css, open_tab }
 import ../player { lose_the_keys_to_them, retrace, say, tell }
 
 with test_tabs
@@ -104,4 +104,36 @@ test "a drawer that's opened after the keys' place is found still gives its clue
   tab.click("Pull open the bedside drawer")
   expect tab.is_visible("They were put down before anyone got to the fire.")
   expect tab.texts(css(".leaf h2")) == ["Still Warm"]
+}
+
+// It's wholly inside the window and the part of the leaf that shows, and not under the picture.
+fn expect_in_sight(tab: BrowserTab, target: Str, window_height: Int) {
+  (box, leaf) = (tab.bounding_box(target), tab.bounding_box(css(".leaf")))
+  expect box.y.round() >= max(0.0, leaf.y).floor()
+  expect (box.y + box.height).round() <= min(F64(window_height), leaf.y + leaf.height).ceil()
+  expect not box.overlaps(tab.bounding_box(css(".frame")))
+}
+
+test "at every stage the four drawers are listed, and the one that you open is in sight" {
+  set_time_limit(120s)
+  (width, height) = each((1280, 800), (390, 800), (844, 390))
+  tab = open_tab("/")
+  tab.resize(width, height)
+  tab.set_reduced_motion(true)
+  lose_the_keys_to_them(tab)
+  for drawer in ["kitchen", "washstand", "bedside", "sideboard"] {
+    tab.click("Pull open the {drawer} drawer")
+    expect tab.count(css(".clues li")) == 4
+    expect_in_sight(tab, css(".clues .known", showing: "{drawer} drawer"), height)
+    list = tab.bounding_box(css(".clues"))
+    expect tab.bounding_boxes(css(".leaf :is(h2, p, button)")).all(box => box.y < list.y)
+
+    // On to the meeting, then the ending, and then back to remembering.
+    match drawer {
+      "kitchen" => retrace(tab, ["cup", "record", "fire"])
+      "washstand" => tab.click("Ask them for the keys")
+      "bedside" => say(tab, "window", "Take it back")
+      else => {}
+    }
+  }
 }
