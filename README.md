@@ -95,6 +95,8 @@ and the views hand the rules the right seed and moves. These are only tested.
   that's redrawn under the same label has to be checked by eye.
 - **That the page tells you enough.** A test player wins three nights, which have all 42 acts between
   them, from the page's words alone. Another gets out of generated muddles by obeying the caption.
+- **That "The keys" lists the four drawers at every stage,** under the scene if there is one, and
+  that opening one brings its clue into sight, on a phone too.
 - That a night's route through the house makes sense, that a move which reaches a new ending shows
   it, and that forgetting a night keeps the others.
 - All else that the page shows and does: the inks sliding, the buttons, the strip, the footprints,

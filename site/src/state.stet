@@ -63,23 +63,31 @@ pub fn play(move: Move) {
   after = @game.after(move)
   if after == @game { return }
   (played, reached) = (@seed, ending_of(after))
-  if reached is not none and reached != ending_of(@game) { @leaf = :clues }
+  if reached is not none and reached != ending_of(@game) { show_scene() }
   @saved.change(shelf => shelf.record(played, move, reached))
 }
 
 pub fn open(latch: Latch) {
   play(:open(latch))
-  if latch.holds is not none { @leaf = :clues }
+  if latch.holds is none { return }
+  @leaf = :clues
+  Window.scroll_into_view(latch.name)
 }
 
 pub fn search(thing: Thing) {
   play(:search(thing))
-  @leaf = :clues
+  if @phase == :searching { @leaf = :clues } else { show_scene() }
 }
 
 pub fn follow(act: Act) {
   play(:follow(act))
-  if @phase == :asking { @leaf = :clues }
+  if @phase == :asking { show_scene() }
+}
+
+// A scene appears above the drawers, which may have been scrolled to.
+fn show_scene() {
+  @leaf = :clues
+  Window.scroll_into_view("scene")
 }
 
 pub fn turn_to(chosen: Leaf) { @leaf = chosen }

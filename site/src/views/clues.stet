@@ -14,16 +14,14 @@ pub view Clues() {
         "The keys were put down with one of the fourteen things, and four drawers will tell you which. "
         "You can look for them once the whole night is accounted for."
       </p>
-      <Drawers/>
     }
-    :searching => {
-      <Drawers/>
-      <Search/>
-    }
+    :searching => {}
     :retracing => <Gone/>
     :asking => <Meeting/>
     :found => if ending_of(state.game) is some(ending) { <Farewell ending={ending}/> }
   }
+  <Drawers/>
+  if state.phase == :searching { <Search/> }
 }
 
 view Search() {
@@ -49,7 +47,7 @@ view Drawers() {
     for latch in Latch.all {
       clue = latch.holds else continue
       is_open = state.game.opened.has(latch)
-      <li class.known={is_open}>
+      <li id={latch.name} class.known={is_open}>
         <span class="label">{latch.title}</span>
         if is_open {
           <small>{discovery(clue)}</small>

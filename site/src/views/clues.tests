@@ -137,3 +137,15 @@ test "at every stage the four drawers are listed, and the one that you open is i
     }
   }
 }
+
+test "the scene that a search leads to is in sight, though you had scrolled past the drawers" {
+  set_time_limit(120s)
+  (width, height, denied) = each((360, 640, "record"), (1024, 620, "bath"), (844, 390, "bath"))
+  tab = open_tab("/")
+  tab.resize(width, height)
+  tab.set_reduced_motion(true)
+  tell(tab, 14, denying: ["cup", "fire", denied])
+  tab.scroll_by(css(".places"), 0.0, 1000.0)
+  tab.click("Search the record")
+  expect_in_sight(tab, css(".leaf h2"), height)
+}

@@ -12,7 +12,7 @@ pub view Gone() {
   place = state.game.mystery.hiding_place
 
   <div class="vignette grainy"><MissingKeys/></div>
-  <h2>"The keys were here."</h2>
+  <h2 id="scene">"The keys were here."</h2>
   <p class="report">{search_report(state.game, place)}</p>
   <p>
     "Visit each thing in yellow, in the order that the marks give, and say what they did there. "
@@ -25,7 +25,7 @@ pub view Meeting() {
   room = state.game.their_trail().last()?.room else return
 
   <Detail crop={eye_level(room)} room={room}><Walkers/></Detail>
-  <h2>"Oh. Hello."</h2>
+  <h2 id="scene">"Oh. Hello."</h2>
   <p>
     "They’re {whereabouts(room)}, where you left them. They’re just your height. "
     "They’re made of {state.account.their_minutes()} minutes that you didn’t want, "
@@ -36,7 +36,7 @@ pub view Meeting() {
 
 pub view Farewell(ending: Ending) {
   <div class="vignette grainy"><Departure ending={ending}/></div>
-  <h2>{title(ending)}</h2>
+  <h2 id="scene">{title(ending)}</h2>
   <p class="last-words">
     if not state.game.do_they_have_keys() {
       <b>{search_report(state.game, state.game.mystery.hiding_place)}</b> " "
