@@ -1,5 +1,5 @@
 import test_tabs { css, open_tab }
-import ../player { say, tell }
+import ../player { lose_the_keys_to_them, retrace, say, tell }
 
 with test_tabs
 
@@ -54,4 +54,20 @@ test "a block can be carried later by the keys alone" {
   tab.press_in(css(".story li:first-child .sortable-handle"), "space")
   for key in ["right", "right", "space"] { tab.press(key) }
   expect tab.texts(css(".story b")) == ["post", "fern", "coat", "cup"]
+}
+
+test "you're told that their trail is only in the order of your denials, and it straightens" {
+  set_time_limit(120s)
+  tab = open_tab("/")
+  lose_the_keys_to_them(tab)
+  expect tab.texts(css(".lane.theirs b")) == ["fire", "record", "cup"]
+  expect tab.count(css(".strip .step")) == 0
+  expect tab.is_visible(
+    "The yellow trail is only in the order that you disowned things. It straightens as you follow it."
+  )
+
+  retrace(tab, ["cup"])
+  expect tab.texts(css(".lane.theirs b")) == ["cup", "fire", "record"]
+  expect tab.texts(css(".strip .step")) == ["1"]
+  expect tab.name_of(css(".lane.theirs li:first-child .block")).starts_with("Step 1: cup")
 }
