@@ -87,7 +87,7 @@ test "a change of denials starts the retracing over, even if it's undone" {
   tab.click("That wasn’t me")
   retrace(tab, ["fire"])
   expect tab.has_text(css(".verdict"), "they went somewhere else first")
-  expect tab.has_text(css(".caption"), "which came first?")
+  expect tab.has_text(css(".caption"), "which came first?") and tab.count(css(".strip .step")) == 0
   retrace(tab, ["cup"])
   expect tab.is_visible("They made tea and forgot it. And then?")
 }
