@@ -74,8 +74,8 @@ The rules are in site/src/rules, which has no vars or views. `stet prove` proves
   again, you're where you were.
 - **The other figure does only what you've disowned,** and all of that, once each. If they have the
   keys, you get them only by retracing every step in the night's order and asking, and then they
-  never refuse. Their trail is in the order of your denials until you start, and then begins with
-  the steps that you've retraced.
+  never refuse. Their trail begins with the steps that you've retraced, and the rest is in the order
+  of your denials, since the true order would give the puzzle away.
 - **Any recollection or denial can be taken back,** even after the ending.
 - **The ending fits the morning:** who had the keys, who has more minutes, whether you kept none,
   and, if the keys and most of the night were yours, whether you used all your minutes.
@@ -97,6 +97,9 @@ and the views hand the rules the right seed and moves. These are only tested.
   them, from the page's words alone. Another gets out of generated muddles by obeying the caption.
 - **That "The keys" lists the four drawers at every stage,** under the scene if there is one, and
   that opening one brings its clue into sight, on a phone too.
+- **That the yellow trail doesn't mislead.** During the retracing, the caption says that it's only in
+  the order of your denials. Retraced steps have larger, outlined footprints, and are numbered from
+  1 on the strip, for a screen reader too.
 - That a night's route through the house makes sense, that a move which reaches a new ending shows
   it, and that forgetting a night keeps the others.
 - All else that the page shows and does: the inks sliding, the buttons, the strip, the footprints,

@@ -115,6 +115,7 @@ svg :is(.blue, .pink, .yellow) {
 .features { fill: none; stroke: var(--overprint); stroke-width: 1.5; stroke-linecap: round }
 .footprint { fill: var(--ink); animation: appear 0.3s backwards }
 .footprint.faint { opacity: 0.5 }
+.footprint.retraced { stroke: var(--overprint); stroke-width: 1; vector-effect: non-scaling-stroke }
 .them .figure { translate: 0 10px }
 .figure { animation: appear 0.9s 0.3s backwards }
 

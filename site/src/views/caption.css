@@ -9,6 +9,7 @@
 }
 
 p { color: var(--pink-text); font-size: clamp(1.05rem, 1.5vw, 1.3rem); font-style: italic; line-height: 1.15 }
+small { display: block; color: var(--yellow-text); font-size: 0.95rem; line-height: 1.25 }
 
 .press { align-self: center }
 

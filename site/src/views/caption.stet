@@ -4,7 +4,15 @@ import ../state
 
 pub view Caption() {
   <div class="caption" tabindex="-1">
-    <p role="status">{prompt(state.game)}</p>
+    <div>
+      <p role="status">{prompt(state.game)}</p>
+      if state.phase == :retracing {
+        <small>
+          "The yellow trail is only in the order that you disowned things. "
+          "It straightens as you follow it."
+        </small>
+      }
+    </div>
     if state.phase == :asking {
       <button class="press" on.click={state.play(:ask)}>"Ask them for the keys"</button>
     } else if state.phase is :remembering | :searching and state.openable.first() is some(latch) {

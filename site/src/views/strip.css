@@ -83,6 +83,19 @@
 .story .block { background: var(--pink-wash); box-shadow: inset 8px -12px 0 var(--paper) }
 .story .block.is-in_register { background: var(--pink-light); box-shadow: none }
 
+/* A retraced step's number hangs from its block's lower edge, since a minute has no room to spare. */
+.block:has(.step) { border-color: var(--overprint); box-shadow: inset 0 -3px 0 var(--overprint) }
+
+.step {
+  position: absolute;
+  top: calc(100% - 3px);
+  left: 0;
+  min-width: min(1.2rem, var(--minute) - 2px);
+  background: var(--overprint);
+  color: white;
+  font: 700 0.7rem / 1.1 var(--font-label);
+}
+
 /* The handle lies along the top of its block, so that it takes up no minutes. */
 .story .block { padding-top: 0.8rem }
 

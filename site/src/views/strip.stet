@@ -61,6 +61,7 @@ view YourLane() {
 
 view Block(thing: Thing) {
   is_known = state.game.can_enter(thing.room)
+  steps_before = state.game.retraced().find_where(act => act.thing == thing)
 
   <button
     class="plain block is-{state.game.fit(thing).name}"
@@ -69,6 +70,10 @@ view Block(thing: Thing) {
     disabled={not is_known}
     on.click={state.examine(thing)}
   >
+    if steps_before is some(count) {
+      <span class="sr-only">"Step {count + 1}: "</span>
+      <span class="step" aria-hidden="true">"{count + 1}"</span>
+    }
     <b>
       if is_known { {thing.name} } else { "?" }
     </b>

@@ -14,7 +14,7 @@ pub view Walkers() {
   yours = state.account.story.map(act => act.thing)
 
   <g class="walker them">
-    <Trail stops={theirs}/>
+    <Trail stops={theirs} retraced={state.game.retraced().size}/>
     if theirs.last() is some(thing) {
       <Standing pose={beside(thing)}><Figure ink={state.their_ink}/></Standing>
     }
@@ -27,14 +27,19 @@ pub view Walkers() {
   </g>
 }
 
-view Trail(stops: [Thing]) {
-  for i, print in footprints(stops) key i {
+// The way to the first `retraced` stops is larger and outlined. It's drawn last, so that the rest
+// of the trail can't cover it.
+view Trail(stops: [Thing], retraced: Int = 0) {
+  for i, print in reverse footprints(stops) key i {
     side = if i % 2 == 0 { -3 } else { 3 }
+    is_retraced = print.leg < retraced
+    scale = if is_retraced { 1.5 } else { 1.15 }
     <path
       class="footprint"
-      class.faint={print.leg < stops.size - 1}
+      class.retraced={is_retraced}
+      class.faint={not is_retraced and print.leg < stops.size - 1}
       d="M-1-2.5q9-2.5 9 2.5t-9 2.5zM-3-2.2v4.4q-5 .6-5-2.2t5-2.2z"
-      transform="translate({print.x} {print.y}) rotate({print.degrees}) translate(0 {side}) scale(1.15)"
+      transform="translate({print.x} {print.y}) rotate({print.degrees}) translate(0 {side}) scale({scale})"
       style.animation-delay="{print.step * 25}ms"
     />
   }
