@@ -92,11 +92,7 @@ test "the game can be played with a damaged save, or with no room to save" {
 }
 
 fn open_with_saved(saved_moves: [Str]) -> BrowserTab {
-  tab = open_blank_tab()
-  shelf = `{"latest":1,"moves":[[1,[` + saved_moves.join(",") + `]]],"endings":[]}`
-  tab.store(:local, "you-came-in", shelf)
-  tab.visit("/")
-  tab
+  open_with_text(`{"latest":1,"moves":[[1,[` + saved_moves.join(",") + `]]],"endings":[]}`)
 }
 
 test "a morning that the first version saved is still read" {
@@ -156,4 +152,36 @@ test "two tabs can take turns at one night" {
   for player in [tab, other] {
     expect player.texts(css(".totals span")) == ["You", "1 of 22 minutes", "Not you", "6 minutes"]
   }
+}
+
+const damage_notice = "Some of your saved game couldn’t be read, and has been left out."
+
+const two_nights = `{"latest":1,"moves":[[1,[{"recall":{"thing":"coat","way":"third"}},`
+  + `{"disown":"post"}]],[6,[{"disown":"coat"},{"disown":"post"}]]],"endings":["lodger"]}`
+
+fn open_with_text(text: Str) -> BrowserTab {
+  tab = open_blank_tab()
+  tab.store(:local, "you-came-in", text)
+  tab.visit("/")
+  tab
+}
+
+fn expect_both_nights(tab: BrowserTab) {
+  tab.visit("/?night=1")
+  expect tab.texts(css(".totals span")) == ["You", "1 of 22 minutes", "Not you", "2 minutes"]
+  tab.visit("/?night=6")
+  expect tab.texts(css(".lane.theirs b")) == ["coat", "post"] and tab.is_visible("3 minutes")
+}
+
+test "a move that can't be read is skipped, and the page says so until your next move" {
+  damaged = two_nights.replace(`{"disown":"coat"},`, `{"disown":"coat"},{"disown":"hat"},`)
+  tab = open_with_text(damaged)
+  expect_both_nights(tab)
+  tab.click("Look at the coat")
+  expect tab.is_visible(damage_notice)
+  tab.click("Open the kitchen door")
+  expect not tab.is_visible(damage_notice) and tab.stored(:local, "you-came-in.unread") == damaged
+  tab.reload()
+  expect not tab.is_visible(damage_notice) and tab.count(css(".thing")) == 5
+  expect_both_nights(tab)
 }
