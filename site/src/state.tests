@@ -185,3 +185,18 @@ test "a move that can't be read is skipped, and the page says so until your next
   expect not tab.is_visible(damage_notice) and tab.count(css(".thing")) == 5
   expect_both_nights(tab)
 }
+
+test "wherever a save is damaged, all the rest of it is kept, and the old text is set aside" {
+  set_time_limit(120s)
+  junk = each(`null`, `"hat"`, `[6,{}]`, `{"open":"sideboard","open":1e999}`, `{"disown":"ca`)
+
+  // The junk takes the place of a move in either night, of a night's entry, or of an ending.
+  next = each(`{"recall"`, `{"disown":"coat"}`, `[6,`, `"lodger"`)
+  damaged = two_nights.replace(next, "{junk},{next}")
+  tab = open_with_text(damaged)
+  expect tab.is_visible(damage_notice)
+  tab.click("Open the kitchen door")
+  expect tab.stored(:local, "you-came-in")
+    == two_nights.replace("]],[6", `,{"open":"kitchen_door"}]],[6`)
+  expect not tab.is_visible(damage_notice) and tab.stored(:local, "you-came-in.unread") == damaged
+}
