@@ -41,6 +41,11 @@ The spec doesn't settle these. Each says what the page does, and then what it mi
 There are 9,999 nights and six endings. The address names the night, so you can send it to a friend.
 Your progress on each is kept in the browser.
 
+If a move, an ending or a night's entry in the save can't be read, it's skipped, and the rest is
+played. So is a second entry for the same night. If nothing can be read, you start blank. A line says
+so until your next move, or until you begin a night again. Then the old text is set aside, under
+"you-came-in.unread".
+
 A night fixes what was done, in what order, how long you were awake, and where the keys went. It
 doesn't fix who did what. That's up to you, and it decides the ending. A disowned act settles its
 part of a room just as a remembered one does, and a door that you've opened stays open.
@@ -80,6 +85,8 @@ The rules are in site/src/rules, which has no vars or views. `stet prove` proves
 - **The ending fits the morning:** who had the keys, who has more minutes, whether you kept none,
   and, if the keys and most of the night were yours, whether you used all your minutes.
 - **Recording a move** adds it to the end of its night's list, and leaves the other nights alone.
+- **Once a damaged save has been cut into pieces,** each night gets just the readable moves of its
+  own entry, in order, and the endings found are just the readable ones. The cutting is only tested.
 
 Two things outside that folder are proved too. Choosing the caption never panics, and the page calls
 `forget` only after a dialog is confirmed. The second assumes Stet's experimental model of a page.
@@ -100,6 +107,9 @@ and the views hand the rules the right seed and moves. These are only tested.
 - **That the yellow trail doesn't mislead.** During the retracing, the caption says that it's only in
   the order of your denials. Retraced steps have larger, outlined footprints, and are numbered from
   1 on the strip, for a screen reader too.
+- **That damage to one night's moves never changes another night, or the endings found,** even if
+  the save is no longer JSON. That leaves out damage that spells the start of another night's entry,
+  such as `]],[6,[`, which can't be told from a real one.
 - That a night's route through the house makes sense, that a move which reaches a new ending shows
   it, and that forgetting a night keeps the others.
 - All else that the page shows and does: the inks sliding, the buttons, the strip, the footprints,
@@ -112,7 +122,7 @@ careful reading, which is written out by hand in site/src/reader.tests.
 
 | In site/src | |
 |-|-|
-| rules/ | The night, the clues, the account and the moves |
+| rules/ | The night, the clues, the account, the moves and the save |
 | prose/ | The evidence, memories, captions and endings |
 | art/ | The drawings, and where they go. site/inks.css gives them their color |
 | views/ | The page |

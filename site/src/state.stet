@@ -7,6 +7,7 @@ import ./rules/house { Act, Thing, whole_night }
 import ./rules/latch { Latch }
 import ./rules/mystery { Mystery }
 import ./rules/night { Seed, last_seed, seed_from }
+import ./rules/salvage { salvage }
 import ./rules/shelf { Shelf }
 
 // The leaves of the notebook beside the picture.
@@ -19,11 +20,18 @@ pub table Leaf | title: Str {
 pub var leaf = Leaf.story
 var picked = Thing.coat
 
-live saved = storage.slot("you-came-in", Shelf {})
+const save_key = "you-came-in"
+live saved = storage.slot(save_key, Shelf {})
+live saved_text = storage.slot<Text>(save_key, "", from_text: text => "{text}")
+live kept = @saved.found else salvage(@saved_text.value)
+
+// The next move ends this, even if there's no room to save it.
+pub live shows_damage = @saved.is_unreadable and not @saved.has_failed
+
 live linked_seed = seed_from(router.query("night") else "")
-pub live seed = @linked_seed else @saved.value.latest
-pub live moves = @saved.value.moves_on(@seed)
-pub live endings_seen = @saved.value.endings
+pub live seed = @linked_seed else @kept.latest
+pub live moves = @kept.moves_on(@seed)
+pub live endings_seen = @kept.endings
 
 live mystery = Mystery(@seed)
 pub live night = @mystery.night
@@ -55,6 +63,7 @@ pub fn visit(chosen: Seed) { router.push("?night={chosen}") }
 pub fn visit_another() { visit((@seed + Random.below(last_seed - 1)) % last_seed + 1) }
 
 pub fn forget(chosen: Seed) {
+  save_what_was_salvaged()
   @saved.change(shelf => shelf.forget(chosen))
   @leaf = :story
 }
@@ -64,7 +73,15 @@ pub fn play(move: Move) {
   if after == @game { return }
   (played, reached) = (@seed, ending_of(after))
   if reached is not none and reached != ending_of(@game) { show_scene() }
+  save_what_was_salvaged()
   @saved.change(shelf => shelf.record(played, move, reached))
+}
+
+// Without this, a change to a damaged save would start from a blank one. The slot sets the old text
+// aside, under "you-came-in.unread".
+fn save_what_was_salvaged() {
+  @saved.read_again()  // This tab may not yet have heard of the damage, or that it's been mended.
+  if @shows_damage { @saved.set(@kept) }
 }
 
 pub fn open(latch: Latch) {

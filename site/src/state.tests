@@ -1,5 +1,5 @@
 import test_tabs { BrowserTab, css, open_blank_tab, open_tab }
-import ./player { lose_the_keys_to_them, say, tell }
+import ./player { lose_the_keys_to_them, retrace, say, tell }
 
 with test_tabs
 
@@ -199,4 +199,62 @@ test "wherever a save is damaged, all the rest of it is kept, and the old text i
   expect tab.stored(:local, "you-came-in")
     == two_nights.replace("]],[6", `,{"open":"kitchen_door"}]],[6`)
   expect not tab.is_visible(damage_notice) and tab.stored(:local, "you-came-in.unread") == damaged
+}
+
+test "an ending that can't be read is skipped, and the others still count" {
+  set_time_limit(120s)
+  tab = open_with_text(two_nights.replace(`"lodger"`, `"lodger","nonsense"`))
+  expect_both_nights(tab)
+  expect tab.is_visible(damage_notice)
+  tab.visit("/?night=1")
+  lose_the_keys_to_them(tab)
+  retrace(tab, ["cup", "record", "fire"])
+  tab.click("Ask them for the keys")
+  expect tab.texts(css("h2")) == ["Still Warm"] and tab.is_visible("2 of 6 endings found")
+}
+
+test "the line is shown if nothing can be read, and not for a sound save, or for none" {
+  expect not open_tab("/").is_visible(damage_notice)
+  expect not open_with_text(two_nights).is_visible(damage_notice)
+  tab = open_with_text("not json")
+  expect tab.is_visible(damage_notice) and tab.is_visible("0 of 22 minutes")
+  tell(tab, 1)
+  expect not tab.is_visible(damage_notice) and tab.is_visible("1 of 22 minutes")
+}
+
+test "a damaged save opens at the night that was last played, and plays on with no room to save" {
+  damaged = two_nights.replace(`"latest":1`, `"latest":6`).replace("lodger", "hat")
+  tab = open_with_text(damaged)
+  expect tab.address() == "/?night=6"
+  tab.set_storage_full(true)
+  tab.click("Open the kitchen door")
+  tab.click("Open the front room door")
+  expect tab.count(css(".thing")) == 8 and tab.stored(:local, "you-came-in") == damaged
+  expect not tab.is_visible(damage_notice)
+  tab.set_storage_full(false)
+  say(tab, "tap", "I ran the tap")
+  expect_both_nights(tab)
+  expect tab.count(css(".thing")) == 8 and tab.stored(:local, "you-came-in.unread") == damaged
+}
+
+test "a save that's damaged while two tabs are open is salvaged in both" {
+  (tab, other) = (open_tab("/?night=1"), open_tab("/?night=6"))
+  tab.store(:local, "you-came-in", two_nights.replace("lodger", "hat"))
+  expect tab.is_visible(damage_notice) and other.is_visible(damage_notice)
+  for player in [tab, other] { player.click("Open the kitchen door") }
+  for player in [tab, other] {
+    expect player.count(css(".thing")) == 5 and not player.is_visible(damage_notice)
+  }
+
+  expect_both_nights(tab)
+}
+
+test "beginning again with a damaged save forgets that night, and keeps what was salvaged" {
+  tab = open_with_text(two_nights.replace("lodger", "hat"))
+  tab.click("Begin again")
+  tab.click("Forget it")
+  tab.reload()
+  expect tab.is_visible("0 of 22 minutes") and not tab.is_visible(damage_notice)
+  tab.visit("/?night=6")
+  expect tab.texts(css(".lane.theirs b")) == ["coat", "post"]
 }

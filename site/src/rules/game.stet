@@ -285,8 +285,7 @@ pub fn Game.their_trail(self) -> List<Thing> {
   claim result.all_distinct(thing => thing)
   claim if @followed == 0 { result == @account.disowned }
   claim every i, act in @retraced() { result.get(i) == act.thing }
-  claim result[@followed..]
-    == @account.disowned.filter(thing => not result[..@followed].has(thing))
+  claim result[@followed..] == @account.disowned.filter(thing => not result[..@followed].has(thing))
 
   retraced = @retraced().map(act => act.thing)
   retraced + @account.disowned.filter(thing => not retraced.has(thing))

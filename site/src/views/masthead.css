@@ -16,6 +16,8 @@ h1 {
 
 h1.in-register { color: var(--overprint); text-shadow: 0.02em 0.015em 0 var(--pink) }
 
+.damage { width: 100%; padding-left: 0.7rem; border-left: 4px solid var(--pink); color: var(--overprint) }
+
 form,
 label { display: flex; flex-direction: row; align-items: center; gap: 0.5rem; margin: 0; color: inherit }
 

@@ -12,6 +12,11 @@ pub view Masthead() {
         "Begin again"
       </button>
     </nav>
+    if state.shows_damage {
+      <p class="damage" role="alert">
+        "Some of your saved game couldn’t be read, and has been left out."
+      </p>
+    }
     <dialog.ConfirmDialog/>
   </header>
 }
