@@ -7,26 +7,7 @@ being done last night. You were only awake in it for about 20.
     stet release        # writes the site to site/dist
 
 It's a web page of HTML and SVG, written in Stet. Stet's pages are experimental, and this one has
-only been tried in Chromium.
-
-## Open questions
-
-The spec doesn't settle these. Each says what the page does, and then what it might do.
-
-- **Should a denial open doors?** It settles a room as a true memory does, so you can reach every
-  drawer without remembering anything. A room could need one memory, at the cost of the ending in
-  which none of it was you.
-- **Should an act that's told too late be in register?** Tell the first night's fire before its fern,
-  and only the fire is blamed. The fern lines up, and the kitchen drawer can open. Both could be
-  blamed, but then one early guess would unsettle all that follows, and some saved doors would shut.
-- **Should the yellow footprints show the way?** They go in the order of your denials until they're
-  retraced, so someone who follows them may be told "Not yet". In the true order, they'd give it away.
-- **Should retracing survive a change to your own story?** Any change starts it over, even after the
-  ending, and even if you change it back. It could start over only when your denials change.
-- **Should the clues stay on show?** Once you've found the keys' place they give way to the last
-  scenes, so a drawer that's opened after that shows nothing. They could be listed underneath.
-- **Should each night be saved by itself?** If one move in a save can't be read, every night starts
-  blank, and the old text is set aside. With a save for each, only that night would.
+only been tried in Chromium. No person has played it yet.
 
 ## How to play
 
@@ -48,7 +29,11 @@ so until your next move, or until you begin a night again. Then the old text is 
 
 A night fixes what was done, in what order, how long you were awake, and where the keys went. It
 doesn't fix who did what. That's up to you, and it decides the ending. A disowned act settles its
-part of a room just as a remembered one does, and a door that you've opened stays open.
+part of a room just as a remembered one does, so denials alone can open every door and drawer. A door
+that you've opened stays open.
+
+If you tell two acts out of order, only the one that's told too early is blamed. The one that's told
+too late stays in register.
 
 ## The rules, and what's proved
 
@@ -99,7 +84,7 @@ and the views hand the rules the right seed and moves. These are only tested.
 - **That the clues suffice as they're worded,** and that none suffices alone, on all 9,999 nights.
 - **That words and drawings belong to their acts:** the evidence, memory and drawing of all 42 acts,
   all 14 marks, and all six endings. A drawing is known by a label on its telltale shape, so a shape
-  that's redrawn under the same label has to be checked by eye.
+  that's redrawn under the same label is checked by eye, which is enough.
 - **That the page tells you enough.** A test player wins three nights, which have all 42 acts between
   them, from the page's words alone. Another gets out of generated muddles by obeying the caption.
 - **That "The keys" lists the four drawers at every stage,** under the scene if there is one, and
