@@ -181,6 +181,9 @@ pub fn Game.play(edit self, move: Move) {
     :ask => if @phase() == :asking { @has_asked = true }
   }
 
+  prove account.disowned.filter(thing => thing != subject)
+    == @account.disowned.filter(thing => thing != subject)
+
   // Different denials make a different figure, who has to be followed from the start.
   if Thing.all.any(thing => account.disowned.has(thing) != @account.disowned.has(thing)) {
     @followed = 0
