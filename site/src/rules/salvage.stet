@@ -14,12 +14,14 @@ pub fn salvage(text: Str) -> Shelf { reassemble(cut_as_json(text) else cut_at_pu
 fn reassemble(pieces: Pieces) -> Shelf {
   // A night gets every readable move of its own entry, and nothing from any other.
   claim every seed: Int {
-    result.moves.get(seed) == pieces.nights
-      .first_where(entry => entry.seed == seed)
-      .map(entry => readable<Move>(entry.moves))
+    match pieces.nights.first_where(entry => entry.seed == seed) {
+      some(own) =>
+        result.moves.get(seed) == own.moves.filter_map(text => json.try_decode<Move>(text))
+      none => not result.moves.has(seed)
+    }
   }
 
-  claim result.endings == readable<Ending>(pieces.endings)
+  claim result.endings == pieces.endings.filter_map(text => json.try_decode<Ending>(text))
 
   var shelf = Shelf { endings: readable<Ending>(pieces.endings) }
   if json.try_decode<Seed>(pieces.latest) is some(latest) { shelf.latest = latest }
