@@ -41,6 +41,8 @@ fn expect_marked(tab: BrowserTab, steps: [Thing]) {
   }
 
   expect tab.count(css(".picture .them .footprint.retraced")) == footprints(steps).size
+  expect tab.count(css(".picture .retraced[transform$='scale(1.5)']")) == footprints(steps).size
+  expect tab.count(css(".footprint:not(.retraced):not([transform$='scale(1.15)'])")) == 0
   expect tab.count(css(".you .footprint.retraced")) == 0
 }
 
