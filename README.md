@@ -18,6 +18,9 @@ only been tried in Chromium. No person has played it yet.
 - **Or say "That wasn't me".** You get the minutes back, and someone in yellow gains a little ink.
 - **Find the keys** from what's in the four drawers, once the whole night is accounted for. If they
   were put down in an act that you disowned, retrace the other figure's steps, and ask.
+- **Work it out in "Workings".** Move their rows in among yours until the marks join up, and cross
+  out the places that the clues rule out.
+- **Leave by 8:05.** It's 8:00, and only wrong guesses take time.
 
 There are 9,999 nights and six endings. The address names the night, so you can send it to a friend.
 Your progress on each is kept in the browser.
@@ -34,6 +37,39 @@ that you've opened stays open.
 
 If you tell two acts out of order, only the one that's told too early is blamed. The one that's told
 too late stays in register.
+
+### The workings
+
+There's a row for each thing that's now told or disowned. It gives the thing's room and minutes,
+whose it is, the mark on it, and what it leaves on the hands. The open drawers' clues stay above the
+rows. Their order is your guess at the whole night, and nothing says whether it's right.
+
+- A thing joins at the bottom when it's told or disowned, and leaves when it's taken back.
+- Disowning a told thing, or telling it another way, doesn't move it. Owning up to a disowned thing
+  sends it to the bottom. Retracing moves no row.
+- Your rows are always in your story's order. When you reorder the story, their rows keep their
+  positions, and yours fill the rest.
+- Only their rows can be moved here. Drag one's handle, or tap it and then the new place, or press
+  Space on it and use the arrow keys.
+- Any row can be crossed out or restored, and only by you. A cross stays with its thing through
+  taking back and retelling. A crossed-out place can't be searched from anywhere, and crossing out a
+  searched one undoes nothing. During the search, the caption suggests restoring a place just when
+  every unsearched one is crossed out.
+- A row offers a search whenever one is allowed there. If that finds nothing, you stay in the
+  workings, and the row says so.
+
+### The morning
+
+The clock starts at 8:00, and stops at noon. A search that finds neither the keys nor their gap takes
+5 minutes. Each wrong guess while retracing takes 1, even if it's repeated. Pressing a step that's
+already retraced is free, and so is everything else.
+
+Every ending says when you leave: early (8:00), just in time (up to 8:05), or so many minutes late.
+The clock never changes which ending you get.
+
+Each night saves its own workings and clock. Only "Begin again" gives time back, and it clears that
+night's workings too. A save from before there was a clock has the rows that its moves give, and is
+charged for its empty searches alone.
 
 ## The rules, and what's proved
 
