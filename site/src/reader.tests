@@ -70,7 +70,7 @@ pub table readings(thing: Thing) -> [Reading; 3] {
   ]
   :window => [
     reading("carpet is soaked", "opened the window", "having it shut"),
-    reading("morning everywhere but here", "drew the curtains", "let it get past first"),
+    reading("Morning has come everywhere but here", "drew the curtains", "let it get past first"),
     reading("a stub of wax", "left a candle burning", "easy to find"),
   ]
   :book   => [

@@ -86,17 +86,17 @@ const tap = [
 const cup = [
   Telling {
     deed: "made tea and forgot it",
-    evidence: "It’s stewed black and full to the brim, with the string hanging out.",
+    evidence: "The tea is stewed black and up to the brim, with the string hanging out.",
     memory: "It was the making that you wanted: the click, and the small roar.",
   },
   Telling {
     deed: "made tea for two",
-    evidence: "Across the table is another just like it.",
+    evidence: "Across from the cup is another just like it.",
     memory: "Your hands had poured both before you could tell them.",
   },
   Telling {
     deed: "tried to tell the future",
-    evidence: "It’s upside down on its saucer, in a scatter of wet leaves.",
+    evidence: "The cup is upside down on its saucer, in a scatter of wet leaves.",
     memory: "A journey over water. Well, yes, you thought. You drove them to it.",
   },
 ]
@@ -104,7 +104,7 @@ const cup = [
 const chair = [
   Telling {
     deed: "turned the chair, and waited",
-    evidence: "It has its back to the table, and a clear view of anyone who might come in.",
+    evidence: "The chair has its back to the table, and a clear view of anyone who might come in.",
     memory: "Flights do get cancelled. You gave it three minutes.",
   },
   Telling {
@@ -114,7 +114,7 @@ const chair = [
   },
   Telling {
     deed: "got up too quickly",
-    evidence: "It’s looking at the ceiling.",
+    evidence: "The chair is looking at the ceiling.",
     memory: "A car slowed down outside. It was only the corner that it was slowing for.",
   },
 ]
@@ -158,7 +158,7 @@ const fire = [
 const fern = [
   Telling {
     deed: "watered the fern",
-    evidence: "It’s standing straighter than it has for weeks, and its saucer drips.",
+    evidence: "The plant is standing straighter than it has for weeks, and its saucer drips.",
     memory: "Twice a week, and talk to it. You said, “Well.”",
   },
   Telling {
@@ -168,7 +168,7 @@ const fern = [
   },
   Telling {
     deed: "lent the fern a hat",
-    evidence: "From the brim up, it looks ready to go out.",
+    evidence: "From the brim up, the plant looks ready to go out.",
     memory: "It’s about the right height. It helped, from the corner of your eye.",
   },
 ]
@@ -217,12 +217,12 @@ const bath = [
   },
   Telling {
     deed: "lay in the empty bath",
-    evidence: "It’s bone dry, and there’s a cushion at one end.",
+    evidence: "The bath is bone dry, and there’s a cushion at one end.",
     memory: "It’s the only thing in the house that was always meant for one.",
   },
   Telling {
     deed: "launched a boat",
-    evidence: "The gas bill is afloat in it, neatly folded.",
+    evidence: "The gas bill is afloat in the bath, neatly folded.",
     memory: "It got about halfway across. You worked out what time it was there.",
   },
 ]
@@ -253,7 +253,7 @@ const window = [
   },
   Telling {
     deed: "drew the curtains",
-    evidence: "It’s morning everywhere but here.",
+    evidence: "Morning has come everywhere but here.",
     memory: "There was one light moving, very high up. You let it get past first.",
   },
   Telling {
