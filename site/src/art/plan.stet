@@ -55,16 +55,23 @@ pub table latch_area(latch: Latch) -> Area {
   :bedside_drawer  => within(latch.room, 131, 156, 38, 24)
 }
 
-// The part of its room that's shown when a thing is looked at closely.
+// What's shown when a thing is looked at closely. It stops at the room's walls, except for the
+// chair, which would then be mistaken for a picture of the table.
 pub fn close_up_of(thing: Thing) -> Area {
   (width, height) = (300, 180)
   (middle, room) = (thing_area(thing).middle(), corner(thing.room))
+  centered = middle.x - width / 2
   Area {
-    x: (middle.x - width / 2).clamp(room.x, room.x + room_width - width),
+    x: if thing == :chair { centered } else { centered.clamp(room.x, room.x + room_width - width) },
     y: (middle.y - height / 2).clamp(room.y, room.y + room_height - height),
     width,
     height,
   }
+}
+
+pub fn Area.takes_in(self, room: Room) -> Bool {
+  @x - room_width < corner(room).x < @x + @width
+    and @y - room_height < corner(room).y < @y + @height
 }
 
 // The whole width of a room, at the height where people are.

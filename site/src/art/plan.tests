@@ -13,3 +13,10 @@ test "a door is drawn in the wall of the room that it leads to, and is named for
   expect area.y + area.height == corner(beyond).y + room_height
   expect door.title == "{beyond.title} door"
 }
+
+test "a close-up shows no room but its own, or the hall, which is never shut" {
+  thing = each(Thing.all)
+  others = Room.all.filter(room => room != thing.room and close_up_of(thing).takes_in(room))
+  expect close_up_of(thing).takes_in(thing.room)
+  expect if thing == :chair { others == [:hall] } else { others.is_empty() }
+}

@@ -8,7 +8,7 @@ import ../state
 import ./detail { Detail }
 
 pub view CloseUp(thing: Thing) {
-  <Detail crop={close_up_of(thing)} room={thing.room}><Blinkers area={thing_area(thing)}/></Detail>
+  <Detail crop={close_up_of(thing)}><Blinkers area={thing_area(thing)}/></Detail>
   <header>
     <h2>"The {thing.name}"</h2>
     <span class="label cost">{thing.minutes.with_noun("minute", "minutes")}</span>

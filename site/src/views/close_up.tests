@@ -1,4 +1,5 @@
 import test_tabs { css, open_tab }
+import ../player { tell }
 
 with test_tabs
 
@@ -51,4 +52,14 @@ test "in a short window the choices hold still, and taking back is in sight" {
   expect (tab.bounding_box("I let the coat fall").y - before.y).abs() < 1.0
   take_back = tab.bounding_box("Take it back")
   expect take_back.y + take_back.height < tab.bounding_box(css(".strip")).y
+}
+
+test "the chair is in the middle of its close-up" {
+  set_time_limit(120s)
+  tab = open_tab("/")
+  tell(tab, 2)
+  tab.click("Look at the chair")
+  frame = tab.bounding_box(css(".detail"))
+  chair = tab.bounding_box(css(".detail [data-act='chair second']"))
+  expect (chair.x + chair.width / 2.0 - (frame.x + frame.width / 2.0)).abs() < 8.0
 }

@@ -24,7 +24,7 @@ pub view Gone() {
 pub view Meeting() {
   room = state.game.their_trail().last()?.room else return
 
-  <Detail crop={eye_level(room)} room={room}><Walkers/></Detail>
+  <Detail crop={eye_level(room)}><Walkers/></Detail>
   <h2 id="scene">"Oh. Hello."</h2>
   <p>
     "They’re {whereabouts(room)}, where you left them. They’re just your height. "
