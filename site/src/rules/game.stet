@@ -3,6 +3,7 @@ import json { Json }
 import ./account { Account }
 import ./house { Act, Room, Thing }
 import ./latch { Latch, rests_on }
+import ./morning { Time, empty_search_minutes, later, misstep_minutes }
 import ./mystery { Mystery }
 import ./night { Night }
 import ./register { Fit }
@@ -16,6 +17,9 @@ pub type Move =
   | search(thing: Thing)
   | follow(act: Act)
   | ask
+  // A wrong guess has its own move. A damaged save can leave a `follow` out of turn, and that
+  // mustn't cost any time.
+  | misstep(act: Act)
 
 Move is Json
 
@@ -29,6 +33,7 @@ pub type Game {
   // How many of the other figure's steps have been retraced.
   followed: Size = 0,
   has_asked: Bool = false,
+  pub readonly time: Time = 0,
 }
   claim @followed <= steps_of_other(@mystery.night, @account).size
   // Nothing is ever said of a room, or opened in it, while it's still shut.
@@ -52,6 +57,7 @@ pub fn Game.new(take mystery: Mystery) -> Game {
   claim identical(result.mystery, mystery)
   claim result.account.disowned.is_empty() and result.opened.is_empty()
   claim result.account.story.is_empty() and result.searched.is_empty() and not result.has_asked
+  claim result.time == 0
 
   Game { mystery }
 }
@@ -169,6 +175,16 @@ pub fn Game.play(edit self, move: Move) {
     every i, act in old @retraced() { @retraced().get(i) == act }
   }
 
+  // An empty search takes 5 minutes, a wrong guess takes 1, and the clock stops at noon.
+  spec price = match move {
+    :search(thing) if old @can_search(thing) and thing != (old @mystery).hiding_place => 5
+    :misstep(act) if old @is_wrong_guess(act) => 1
+    else => 0
+  }
+
+  claim @time == min(old @time + price, 240)
+  claim @time >= old @time
+
   var account = @account
   match move {
     :recall(act) => if @can_enter(act.thing.room) { account.recall(act) }
@@ -176,9 +192,13 @@ pub fn Game.play(edit self, move: Move) {
     :take_back(thing) => account.take_back(thing)
     :reorder(thing, to) => account.reorder(thing, to)
     :open(latch) => if @can_open(latch) { @opened.push(latch) }
-    :search(thing) => if @can_search(thing) { @searched.push(thing) }
+    :search(thing) => if @can_search(thing) {
+      @searched.push(thing)
+      if thing != @mystery.hiding_place { @time = later(@time, empty_search_minutes) }
+    }
     :follow(act) => if @phase() == :retracing and @their_next_step() == act { @followed += 1 }
     :ask => if @phase() == :asking { @has_asked = true }
+    :misstep(act) => if @is_wrong_guess(act) { @time = later(@time, misstep_minutes) }
   }
 
   prove account.disowned.filter(thing => thing != subject)
@@ -268,6 +288,8 @@ pub fn Game.can_enter(self, room: Room) -> Bool {
 }
 
 pub fn Game.can_search(self, thing: Thing) -> Bool {
+  claim result == (@phase() == :searching and not @searched.has(thing))
+
   @phase() == :searching and @can_enter(thing.room) and not @searched.has(thing)
 }
 
@@ -295,6 +317,21 @@ pub fn Game.their_trail(self) -> List<Thing> {
 }
 
 pub fn Game.their_next_step(self) -> Act? { @their_steps().get(@followed) }
+
+// The move for saying that this is what they did next.
+pub fn Game.guess(self, act: Act) -> Move {
+  claim result == :follow(act) or result == :misstep(act)
+  claim (result is :follow(_)) == (@their_steps().get(@followed) == act)
+
+  if @their_next_step() == act { :follow(act) } else { :misstep(act) }
+}
+
+fn Game.is_wrong_guess(self, act: Act) -> Bool {
+  claim result
+    == (@phase() == :retracing and every i in 0..=@followed { @their_steps().get(i) != act })
+
+  @phase() == :retracing and @their_next_step() != act and not @retraced().has(act)
+}
 
 fn Game.their_steps(self) -> List<Act> { steps_of_other(@mystery.night, @account) }
 

@@ -90,3 +90,45 @@ test "whatever muddle you get into, the clues still lead to the keys" (
   detective.fetch_keys(edit game)
   expect game.phase() == :found
 }
+
+fn ready_to_search() -> Game {
+  var game = Game(Mystery(1))
+  detective.account_for_night(edit game, [:fire, :record, :cup])
+  game
+}
+
+test "an empty search takes five minutes, once, and finding the keys' gap takes none" {
+  var game = ready_to_search()
+  for (thing, time) in [(Thing.fern, 5), (:fern, 5), (:cup, 10), (:record, 10), (:cat, 10)] {
+    game.play(:search(thing))
+    expect game.time == time
+  }
+}
+
+test "each wrong guess takes a minute, but only during the retracing" {
+  var game = ready_to_search()
+  (cup, fire) = (Night(1).act(:cup), Night(1).act(:fire))
+  game.play(game.guess(fire))
+  game.play(:search(:record))
+  for (act, time) in [(fire, 1), (fire, 2), (Act { ..cup, way: :second }, 3), (cup, 3), (cup, 3)] {
+    game.play(game.guess(act))
+    expect game.time == time
+  }
+
+  expect game.retraced() == [cup]
+}
+
+test "a save that has lost a step isn't charged for the steps after it" {
+  var game = ready_to_search()
+  game.play(:search(:record))
+  for thing in [Thing.record, :fire] { game.play(:follow(Night(1).act(thing))) }
+  expect game.time == 0 and game.retraced().is_empty()
+}
+
+test "the clock stops at noon, and the keys can still be had" {
+  var game = ready_to_search()
+  game.play(:search(:record))
+  for _ in 0..250 { game.play(game.guess(Night(1).act(:fire))) }
+  detective.fetch_keys(edit game)
+  expect game.time == 240 and game.phase() == :found
+}

@@ -11,6 +11,7 @@ const every_kind: List<Move> = [
   :open(:kitchen_door),
   :search(:cup),
   :follow(Act { thing: :cup, way: :first }),
+  :misstep(Act { thing: :cup, way: :second }),
   :reorder(:post, 6),
 ]
 
