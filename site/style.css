@@ -23,6 +23,7 @@
   --label: 700 0.72rem / 1.3 var(--font-label);
   --font-size: 1.0625rem;
   --radius: 2px;
+  --clock-height: 1.6rem;
 }
 
 /* On a large screen, the words grow with the picture. */
@@ -92,6 +93,8 @@ summary {
 }
 
 .quiet:hover:enabled { color: var(--pink-text) }
+
+.price { color: var(--pink-text); font-size: 0.9rem; font-style: italic; line-height: 1.2 }
 
 dialog {
   border: 2px solid var(--blue);

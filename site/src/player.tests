@@ -41,9 +41,8 @@ pub fn retrace(tab: BrowserTab, denied: [Str]) {
   }
 }
 
-// Disowns three acts against the night's order, tells the rest truly, and finds that the keys have
-// gone. The drawers are left shut.
-pub fn lose_the_keys_to_them(tab: BrowserTab) {
+// Disowns three acts against the night's order, and tells the rest truly. The drawers stay shut.
+pub fn set_up(tab: BrowserTab) {
   denied = ["fire", "record", "cup"]
   tell(tab, 2)
   for thing in denied { say(tab, thing, "That wasn’t me") }
@@ -53,6 +52,19 @@ pub fn lose_the_keys_to_them(tab: BrowserTab) {
     if thing == "book" { tab.click("Pull open the bedroom door") }
     if not denied.has(thing) { say(tab, thing, "I {deed}") }
   }
+}
 
+pub fn lose_the_keys_to_them(tab: BrowserTab) {
+  set_up(tab)
   say(tab, "record", "Look for the keys here")
 }
+
+// Goes on from the gap to the ending without a slip.
+pub fn finish(tab: BrowserTab, leaving: Str) {
+  retrace(tab, ["cup", "record", "fire"])
+  tab.click("Ask them for the keys")
+  expect tab.texts(css("h2")) == ["Still Warm"]
+  expect tab.has_text(css(".setting-off"), "You leave at {leaving}")
+}
+
+pub fn time_on(tab: BrowserTab) -> Text { tab.texts(css(".clock time"))[0] }

@@ -97,7 +97,7 @@ pub fn search(thing: Thing) {
 }
 
 pub fn follow(act: Act) {
-  play(:follow(act))
+  play(@game.guess(act))
   if @phase == :asking { show_scene() }
 }
 

@@ -32,7 +32,8 @@ footer { display: flex; align-items: baseline; justify-content: space-between; g
 
 .verdict { flex: none; min-height: 2.7em }
 .remembered { color: var(--pink-text); font-style: italic }
-.look-here { position: absolute; top: 1.2rem; right: 1.2rem }
+.look-here { position: absolute; top: 1.2rem; right: 1.2rem; display: grid }
+.look-here .price { padding: 0.3rem 0.4rem 0.15rem; background: var(--paper); text-align: center }
 .earlier { margin-left: auto }
 
 @media (pointer: coarse) {

@@ -1,6 +1,7 @@
 // One thing, its evidence, and what you can say about it.
 import ../art/plan { Area, close_up_of, picture_height, picture_width, thing_area }
 import ../prose/acts { telling }
+import ../prose/hours { guess_price, search_price }
 import ../prose/remarks { stumble, verdict }
 import ../prose/things { mark_sentence, scene }
 import ../rules/house { Act, Thing, Way }
@@ -35,7 +36,10 @@ pub view CloseUp(thing: Thing) {
     <Reorder thing={thing}/>
   </footer>
   if state.game.can_search(thing) {
-    <button class="press look-here" on.click={state.search(thing)}>"Look for the keys here"</button>
+    <div class="look-here">
+      <button class="press" on.click={state.search(thing)}>"Look for the keys here"</button>
+      <p class="price">{search_price}</p>
+    </div>
   }
 }
 
@@ -68,6 +72,7 @@ view Retrace(thing: Thing) {
       </button>
     }
   </div>
+  <p class="price">{guess_price}</p>
   <p class="verdict" role="status">
     if @step is none { {@objection} } else { "Yes. It’s just how you would have done it." }
   </p>

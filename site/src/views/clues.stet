@@ -1,6 +1,7 @@
 // What's known about the keys.
 import ../prose/clues { discovery, meaning }
 import ../prose/finds { search_report }
+import ../prose/hours { search_price }
 import ../rules/ending { ending_of }
 import ../rules/house { Thing }
 import ../rules/latch { Latch }
@@ -26,6 +27,7 @@ pub view Clues() {
 
 view Search() {
   <h3 class="label">"Where will you look for the keys?"</h3>
+  <p class="price">{search_price}</p>
   <div class="places">
     for thing in Thing.all {
       <button

@@ -3,6 +3,7 @@ import ../art/departure { Departure, MissingKeys }
 import ../art/plan { eye_level }
 import ../prose/endings { last_words, reckoning, title }
 import ../prose/finds { search_report, whereabouts }
+import ../prose/hours { setting_off }
 import ../rules/ending { Ending }
 import ../state
 import ./detail { Detail }
@@ -43,6 +44,7 @@ pub view Farewell(ending: Ending) {
     }
     {last_words(ending)}
   </p>
+  <p class="setting-off">{setting_off(state.game.time)}</p>
   <p class="reckoning">{reckoning(state.game)}</p>
   <footer>
     <button class="press" on.click={state.visit_another()}>"Lose them again"</button>

@@ -43,6 +43,7 @@ test "each ending has its own title, last words and picture" {
   were_theirs = denied.contains("record")
   if were_theirs { tab.click("Ask them for the keys") }
   expect tab.texts(css("h2")) == [heading] and tab.has_text(css(".last-words"), words)
+  expect tab.has_text(css(".setting-off"), "You leave at 8:00, early.")
   expect tab.has_text(css(".last-words"), "There they are.") == not were_theirs
   expect (tab.count(css(".vignette .yellow")) > 0) == were_theirs
   expect tab.count(css(".occupant")) == if heading == "The Passenger Seat" { 2 } else { 1 }

@@ -1,7 +1,7 @@
 .notebook {
   grid-area: panel;
   display: grid;
-  grid-template-rows: auto minmax(0, 1fr);
+  grid-template-rows: auto auto minmax(0, 1fr);
   min-height: 0;
 }
 
@@ -43,5 +43,6 @@
 }
 
 @media (max-width: 56rem) {
+  .notebook { display: block }
   .notebook :global([role="tab"]) { min-height: 2.5rem }
 }

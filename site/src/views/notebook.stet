@@ -1,6 +1,7 @@
 // The column beside the picture.
 import widgets/tabs
 import ../state { Leaf }
+import ./clock { MorningClock }
 import ./close_up { CloseUp }
 import ./clues { Clues }
 import ./story { Story }
@@ -16,6 +17,7 @@ pub view Notebook() {
     >
       view label(leaf) { {leaf.title} }
     </tabs.Tabs>
+    <MorningClock/>
     <tabs.Panel id="leaves" class="leaf">
       match state.leaf {
         :story => <Story/>

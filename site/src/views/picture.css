@@ -91,6 +91,6 @@ svg { display: block; width: 100%; overflow: visible }
 @media (max-width: 56rem) and (orientation: portrait) {
   .frame { position: sticky; top: -10vw; z-index: 2 }
 
-  /* What stays of the picture is 52vw high, and the keyboard's focus has to stop short of it. */
-  .frame ~ :global(* *) { scroll-margin-top: 54vw }
+  /* What stays of the picture is 52vw high. The focus has to stop short of it, and of the clock. */
+  .frame ~ :global(* *) { scroll-margin-top: calc(54vw + var(--clock-height)) }
 }

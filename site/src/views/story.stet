@@ -1,5 +1,6 @@
 // The night so far, in your own words.
 import ../prose/acts { telling }
+import ../prose/hours { deadline }
 import ../prose/remarks { clock }
 import ../rules/house { whole_night }
 import ../state
@@ -15,7 +16,7 @@ pub view Story() {
 view Opening() {
   <h2>"It’s eight in the morning, and your car keys aren’t on their hook."</h2>
   <p>
-    "Last night you drove back from the airport in the rain. "
+    "You must leave by {deadline}. Last night you drove back from the airport in the rain. "
     "You came in at {clock(state.night.minutes)}, and you were asleep by midnight. "
     "That’s {state.night.minutes} minutes. The house seems to remember {whole_night}."
   </p>

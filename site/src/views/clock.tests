@@ -1,0 +1,80 @@
+import test_tabs { css, open_tab }
+import ../player { finish, first_night, say, set_up, time_on }
+
+with test_tabs
+
+test "the clock starts at 8:00 on every leaf, and the opening says when you must leave" {
+  tab = open_tab("/")
+  expect tab.has_text(css(".leaf"), "You must leave by 8:05.")
+  for leaf in tab.texts(css("[role=tab]")) {
+    tab.click(leaf)
+    expect time_on(tab) == "8:00"
+  }
+}
+
+test "each price is given beside the choices that cost it" {
+  set_time_limit(120s)
+  (search, guess) = ("An empty search takes 5 minutes.", "Each wrong guess takes 1 minute.")
+  tab = open_tab("/")
+  set_up(tab)
+  for leaf in ["Close up", "The keys"] {
+    tab.click(leaf)
+    expect tab.is_visible(search) and not tab.is_visible(guess)
+  }
+
+  tab.click("Search the record")
+  tab.click("Look at the cup")
+  expect tab.is_visible(guess) and not tab.is_visible(search)
+}
+
+test "empty searches and wrong guesses make you late, until you begin again" {
+  set_time_limit(120s)
+  tab = open_tab("/")
+  set_up(tab)
+  expect time_on(tab) == "8:00"
+  for (thing, words, time) in [
+    ("fern", "Look for the keys here", "8:05"),
+    ("record", "Look for the keys here", "8:05"),
+    ("fire", "They got the fire going", "8:06"),
+    ("fire", "They got the fire going", "8:07"),
+    ("cup", "They made tea for two", "8:08"),
+    ("cup", "They made tea and forgot it", "8:08"),
+    ("cup", "They made tea and forgot it", "8:08"),
+    ("fire", "Take it back", "8:08"),
+    ("fire", "That wasn’t me", "8:08"),
+  ] {
+    say(tab, thing, words)
+    expect time_on(tab) == time
+  }
+
+  tab.reload()
+  expect time_on(tab) == "8:08"
+  finish(tab, "8:08, 3 minutes late.")
+  tab.visit("/?night=6")
+  expect time_on(tab) == "8:00"
+  tab.visit("/?night=1")
+  expect time_on(tab) == "8:08"
+  tab.click("Begin again")
+  tab.click("Forget it")
+  expect time_on(tab) == "8:00"
+}
+
+test "the clock stops at noon, and the ending is the same" {
+  set_time_limit(240s)
+  tab = open_tab("/")
+  set_up(tab)
+  tab.click("The keys")
+  for (thing, _) in first_night {
+    if thing != "record" { tab.click("Search the {thing}") }
+  }
+
+  tab.click("Search the record")
+  expect time_on(tab) == "9:05"
+  tab.click("Look at the fire")
+  for (guesses, time) in [(174, "11:59"), (2, "12:00 noon")] {
+    for _ in 0..guesses { tab.click("They burned a letter") }
+    expect time_on(tab) == time
+  }
+
+  finish(tab, "12:00 noon, 235 minutes late.")
+}
