@@ -68,3 +68,12 @@ pub fn finish(tab: BrowserTab, leaving: Str) {
 }
 
 pub fn time_on(tab: BrowserTab) -> Text { tab.texts(css(".clock time"))[0] }
+
+// It's wholly inside the window and the part of the leaf that shows, and clear of the picture and
+// the clock.
+pub fn expect_in_sight(tab: BrowserTab, target: Str, window_height: Int) {
+  (box, leaf) = (tab.bounding_box(target), tab.bounding_box(css(".leaf")))
+  expect box.y.round() >= max(0.0, leaf.y).floor()
+  expect (box.y + box.height).round() <= min(F64(window_height), leaf.y + leaf.height).ceil()
+  for cover in [".frame", ".clock"] { expect not box.overlaps(tab.bounding_box(css(cover))) }
+}

@@ -112,4 +112,7 @@ pub fn turn_to(chosen: Leaf) { @leaf = chosen }
 pub fn examine(thing: Thing) {
   @picked = thing
   @leaf = :close_up
+
+  // Where there's no room for all of these, the later ones win.
+  for id in ["leaves", "verdict", "examined"] { Window.scroll_into_view(id) }
 }

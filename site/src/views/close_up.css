@@ -36,6 +36,16 @@ footer { display: flex; align-items: baseline; justify-content: space-between; g
 .look-here .price { padding: 0.3rem 0.4rem 0.15rem; background: var(--paper); text-align: center }
 .earlier { margin-left: auto }
 
+/* Your minutes are repeated here only where the strip may have scrolled away. */
+.tally { display: none; color: var(--pink-text); font-size: 0.9rem; line-height: 1.1 }
+
+@media (max-width: 56rem) {
+  .tally { display: block }
+
+  /* It goes at the foot of the detail, whose top may be under the house. */
+  .look-here { top: calc(min(48vw, 16rem) - 3.5rem) }
+}
+
 @media (pointer: coarse) {
   .choice { min-height: 2.5rem }
 }

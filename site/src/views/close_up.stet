@@ -2,7 +2,7 @@
 import ../art/plan { Area, close_up_of, picture_height, picture_width, thing_area }
 import ../prose/acts { telling }
 import ../prose/hours { guess_price, search_price }
-import ../prose/remarks { stumble, verdict }
+import ../prose/remarks { stumble, tally, verdict }
 import ../prose/things { mark_sentence, scene }
 import ../rules/house { Act, Thing, Way }
 import ../state
@@ -10,7 +10,7 @@ import ./detail { Detail }
 
 pub view CloseUp(thing: Thing) {
   <Detail crop={close_up_of(thing)}><Blinkers area={thing_area(thing)}/></Detail>
-  <header>
+  <header id="examined">
     <h2>"The {thing.name}"</h2>
     <span class="label cost">{thing.minutes.with_noun("minute", "minutes")}</span>
   </header>
@@ -18,6 +18,7 @@ pub view CloseUp(thing: Thing) {
     "{scene(thing)} {telling(state.night.act(thing)).evidence} "
     <b>{mark_sentence(state.night, thing)}</b>
   </p>
+  <p class="tally"><span class="label">"You"</span> " " <span>{tally(state.game)}</span></p>
   if state.phase is :retracing | :asking and state.account.disowned.has(thing) {
     <Retrace thing={thing}/>
   } else {
@@ -73,7 +74,7 @@ view Retrace(thing: Thing) {
     }
   </div>
   <p class="price">{guess_price}</p>
-  <p class="verdict" role="status">
+  <p id="verdict" class="verdict" role="status">
     if @step is none { {@objection} } else { "Yes. It’s just how you would have done it." }
   </p>
 }
@@ -101,7 +102,7 @@ view Recollect(thing: Thing) {
       "That wasn’t me"
     </button>
   </div>
-  <p class="verdict" class.remembered={fit == :in_register} role="status">
+  <p id="verdict" class="verdict" class.remembered={fit == :in_register} role="status">
     {verdict(state.game, thing)}
   </p>
 }

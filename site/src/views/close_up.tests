@@ -1,5 +1,5 @@
-import test_tabs { css, open_tab }
-import ../player { tell }
+import test_tabs { css, open_blank_tab, open_tab }
+import ../player { expect_in_sight, set_up, tell }
 
 with test_tabs
 
@@ -62,4 +62,24 @@ test "the chair is in the middle of its close-up" {
   frame = tab.bounding_box(css(".detail"))
   chair = tab.bounding_box(css(".detail [data-act='chair second']"))
   expect (chair.x + chair.width / 2.0 - (frame.x + frame.width / 2.0)).abs() < 8.0
+}
+
+test "on a phone, looking at a thing brings its evidence, its choices and your minutes into sight" {
+  set_time_limit(120s)
+  tab = open_blank_tab()
+  if each(false, true) { tab.add_touch_screen() }
+  tab.resize(390, 800)
+  tab.set_reduced_motion(true)
+  tab.visit("/")
+  set_up(tab)
+
+  // From the top of the page, and from the bottom. The chair has the longest evidence.
+  for (thing, scroll) in [("cup", -2000.0), ("chair", -2000.0), ("cup", 2000.0)] {
+    tab.click("The keys")
+    tab.scroll_by(css(".clock"), 0.0, scroll)
+    tab.click("Look at the {thing}")
+    expect tab.count(css(".choice")) == 4
+    for part in [".evidence", ".choices", ".look-here"] { expect_in_sight(tab, css(part), 800) }
+    expect_in_sight(tab, css(".tally span", text: "22 of 22 minutes"), 800)
+  }
 }

@@ -1,5 +1,5 @@
-import test_tabs { BrowserTab, css, open_tab }
-import ../player { lose_the_keys_to_them, retrace, say, tell }
+import test_tabs { css, open_tab }
+import ../player { expect_in_sight, lose_the_keys_to_them, retrace, say, tell }
 
 with test_tabs
 
@@ -104,14 +104,6 @@ test "a drawer that's opened after the keys' place is found still gives its clue
   tab.click("Pull open the bedside drawer")
   expect tab.is_visible("They were put down before anyone got to the fire.")
   expect tab.texts(css(".leaf h2")) == ["Still Warm"]
-}
-
-// It's wholly inside the window and the part of the leaf that shows, and not under the picture.
-fn expect_in_sight(tab: BrowserTab, target: Str, window_height: Int) {
-  (box, leaf) = (tab.bounding_box(target), tab.bounding_box(css(".leaf")))
-  expect box.y.round() >= max(0.0, leaf.y).floor()
-  expect (box.y + box.height).round() <= min(F64(window_height), leaf.y + leaf.height).ceil()
-  expect not box.overlaps(tab.bounding_box(css(".frame")))
 }
 
 test "at every stage the four drawers are listed, and the one that you open is in sight" {

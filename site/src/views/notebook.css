@@ -39,6 +39,7 @@
   margin: 0 -0.5rem;
   padding: 0.7rem 0.5rem;
   overflow-y: auto;
+  scroll-padding-block: 0.3rem;
   line-height: 1.33;
 }
 
