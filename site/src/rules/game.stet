@@ -7,6 +7,7 @@ import ./morning { Time, empty_search_minutes, later, misstep_minutes }
 import ./mystery { Mystery }
 import ./night { Night }
 import ./register { Fit }
+import ./workings { Workings }
 
 pub type Move =
   | recall(act: Act)
@@ -20,6 +21,7 @@ pub type Move =
   // A wrong guess has its own move. A damaged save can leave a `follow` out of turn, and that
   // mustn't cost any time.
   | misstep(act: Act)
+  | move_row(thing: Thing, to: Int)
 
 Move is Json
 
@@ -34,6 +36,7 @@ pub type Game {
   followed: Size = 0,
   has_asked: Bool = false,
   pub readonly time: Time = 0,
+  pub readonly workings: Workings = Workings(),
 }
   claim @followed <= steps_of_other(@mystery.night, @account).size
   // Nothing is ever said of a room, or opened in it, while it's still shut.
@@ -41,6 +44,7 @@ pub type Game {
     if @account.mentions(thing) { is_reached(thing.room, @opened) }
   }
   claim every latch in @opened { is_reached(latch.room, @opened) }
+  claim @workings.agree_with(@account)
 
 spec fn is_reached(room: Room, opened: [Latch]) -> Bool {
   match room {
@@ -199,7 +203,11 @@ pub fn Game.play(edit self, move: Move) {
     :follow(act) => if @phase() == :retracing and @their_next_step() == act { @followed += 1 }
     :ask => if @phase() == :asking { @has_asked = true }
     :misstep(act) => if @is_wrong_guess(act) { @time = later(@time, misstep_minutes) }
+    :move_row(thing, to) => if account.disowned.has(thing) { @workings.move_row(thing, to) }
   }
+
+  if subject_of(move) is some(thing) { @workings.note(thing, @account, account) }
+  if move is :reorder(_, _) { @workings.follow_story(account) }
 
   prove account.disowned.filter(thing => thing != subject)
     == @account.disowned.filter(thing => thing != subject)
@@ -227,7 +235,7 @@ proof fn same_denials_same_steps(night: Night, one: Account, other: Account) {
 }
 
 // The thing that a move says something about.
-spec fn subject_of(move: Move) -> Thing? {
+fn subject_of(move: Move) -> Thing? {
   match move {
     :recall(act) => act.thing
     :disown(thing) | :take_back(thing) | :reorder(thing, _) => thing

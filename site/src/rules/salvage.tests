@@ -12,6 +12,7 @@ const every_kind: List<Move> = [
   :search(:cup),
   :follow(Act { thing: :cup, way: :first }),
   :misstep(Act { thing: :cup, way: :second }),
+  :move_row(:post, 6),
   :reorder(:post, 6),
 ]
 
