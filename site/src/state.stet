@@ -15,6 +15,7 @@ pub table Leaf | title: Str {
   story        | "Your story"
   close_up     | "Close up"
   clues        | "The keys"
+  workings     | "Workings"
 }
 
 pub var leaf = Leaf.story

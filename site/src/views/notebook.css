@@ -16,12 +16,12 @@
   justify-content: center;
   min-height: 2rem;
   margin: 0;
-  padding: 0 0.5rem;
+  padding: 0 0.2rem;
   border: 0;
   box-shadow: none;
   color: var(--blue-text);
   font: var(--label);
-  letter-spacing: 0.1em;
+  letter-spacing: 0.02em;
   text-transform: uppercase;
 }
 
@@ -45,5 +45,6 @@
 
 @media (max-width: 56rem) {
   .notebook { display: block }
+  .leaf { overflow: visible }
   .notebook :global([role="tab"]) { min-height: 2.5rem }
 }

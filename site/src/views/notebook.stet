@@ -4,6 +4,7 @@ import ../state { Leaf }
 import ./clock { MorningClock }
 import ./close_up { CloseUp }
 import ./clues { Clues }
+import ./rows { Rows }
 import ./story { Story }
 
 pub view Notebook() {
@@ -23,6 +24,7 @@ pub view Notebook() {
         :story => <Story/>
         :close_up => <CloseUp thing={state.examined} key={state.examined}/>
         :clues => <Clues/>
+        :workings => <Rows/>
       }
     </tabs.Panel>
   </aside>

@@ -1,0 +1,61 @@
+.pinned { flex: none; background: var(--paper) }
+.pinned:not(:has(li, p)) { display: none }
+.pinned h3 { margin: 0 0 0.1rem; color: var(--pink-text) }
+.pinned ul { margin: 0; padding: 0 0 0 0.6rem; border-left: 4px solid var(--pink); list-style: none }
+.pinned li { margin: 0; color: var(--overprint); font-size: 0.85rem; font-weight: 700; line-height: 1.3 }
+
+/* The rows scroll by themselves, under the clues. */
+.workings { position: relative; min-height: 0; margin: 0 -0.5rem -0.7rem; padding: 0 0.5rem; overflow-y: auto }
+
+.hint { margin-bottom: 0.3rem; font-size: 0.85rem; font-style: italic; line-height: 1.2 }
+
+.rows { gap: 0 }
+
+.rows :global(li) {
+  position: relative;
+  margin: 0;
+  padding: 0.2rem 0 0.2rem 1.8rem;
+  border: 0;
+  border-top: 1px solid #1660b055;
+  border-radius: 0;
+  background: var(--paper);
+}
+
+.rows :global(.sortable-handle) {
+  position: absolute;
+  inset: 0.2rem auto 0.2rem 0;
+  width: 1.5rem;
+  height: auto;
+  min-width: 0;
+  min-height: 0;
+  margin: 0;
+  padding: 0;
+  background-color: var(--yellow);
+  color: var(--overprint);
+}
+
+/* A row is only ever moved by its handle, and yours have none. */
+.rows :global(li):not(:has(.theirs)) :global(.sortable-handle) { display: none }
+
+.entry { flex: 1; min-width: 0; color: var(--blue-text); font-size: 0.85rem; line-height: 1.25 }
+.entry b { color: var(--overprint); font-size: 1rem }
+.entry p span { white-space: nowrap }
+.marks { font-style: italic }
+
+.whose { padding: 0.05rem 0.25rem; background: var(--pink-wash); font-size: 0.62rem; letter-spacing: 0.04em }
+.theirs .whose { background: var(--yellow); color: var(--overprint) }
+
+/* Here it's the page that scrolls, so the clues stick to the top of what shows of it. */
+@media (max-width: 56rem) {
+  .pinned,
+  .workings { --covered: 0px }
+
+  .pinned { position: sticky; top: var(--covered); z-index: 1; padding: 0.3rem 0; border-bottom: 1.5px dotted var(--blue) }
+  .workings { margin-bottom: 0; overflow: visible }
+  .workings .rows :global(*) { scroll-margin-top: calc(var(--covered) + 9rem) }
+}
+
+@media (max-width: 56rem) and (orientation: portrait) {
+  .pinned,
+  .workings { --covered: calc(52vw + var(--clock-height)) }
+}

@@ -1,0 +1,62 @@
+// The workings. Nothing here may depend on whether the player is right.
+import extra/sortable { Sortable }
+import ../prose/clues { meaning }
+import ../prose/things { residue }
+import ../rules/house { Thing }
+import ../rules/latch { Latch }
+import ../state
+
+pub view Rows() {
+  <PinnedClues/>
+  <div class="workings">
+    if state.game.workings.rows.is_empty() {
+      <p>"Nothing yet. Each thing that you tell or disown gets a row here."</p>
+    } else {
+      <p class="hint">
+        "Your guess at the whole night. Move their rows by the handles. Yours follow your story."
+      </p>
+      <Sortable
+        class="rows"
+        items={state.game.workings.rows}
+        id={thing => thing}
+        name={thing => "the {thing.name}’s row"}
+        label="The whole night"
+        by_handle_only={true}
+        on.move={state.play(:move_row(value.id, value.to.index))}
+      >
+        view row(thing) { <Row thing={thing}/> }
+      </Sortable>
+    }
+  </div>
+}
+
+view PinnedClues() {
+  found = Latch.all.filter(latch => state.game.opened.has(latch)).filter_map(latch => latch.holds)
+
+  <div class="pinned">
+    if not found.is_empty() {
+      <h3 class="label">"Clues to the keys"</h3>
+      <ul>
+        for clue in found { <li>{meaning(clue, state.game.mystery.facts)}</li> }
+      </ul>
+    }
+  </div>
+}
+
+view Row(thing: Thing) {
+  is_theirs = state.account.disowned.has(thing)
+
+  <div class="entry" class.theirs={is_theirs} data-row={thing.name}>
+    <p>
+      <b>{thing.name}</b> " "
+      <span class="label whose">
+        if is_theirs { "Theirs" } else { "Yours" }
+      </span> " "
+      <span>"{thing.room.title}, {thing.minutes.with_noun("minute", "minutes")}"</span>
+    </p>
+    <p class="marks">
+      <span>"{residue(state.night.mark_on(thing))} on it,"</span> " "
+      <span>"{residue(thing)} on the hands"</span>
+    </p>
+  </div>
+}
