@@ -10,6 +10,8 @@ pub fn prompt(game: Game) -> Text {
 
   match game.phase() {
     :remembering => remembering(game)
+    :searching if game.has_nowhere_to_search() =>
+      "You’ve crossed out everywhere that’s left to look. Restore something in your workings."
     :searching => "Every minute of the night is somebody’s now. So where did the keys go?"
     :retracing => retracing(game)
     :asking => "The footprints stop here. Someone is standing in them."

@@ -28,6 +28,21 @@ test "the first act to run past midnight is the one that's named" {
   expect prompt(game).starts_with("You’d still be at the bath after midnight.")
 }
 
+test "restoring is suggested just when every unsearched place is crossed out" {
+  var game = Game(Mystery(1))
+  detective.account_for_night(edit game, [])
+  game.play(:search(:fern))
+  usual = prompt(game)
+  for thing in Thing.all.filter(thing => thing != :fern) {
+    expect prompt(game) == usual
+    game.play(:cross_out(thing))
+  }
+
+  expect prompt(game).contains("Restore") and not usual.contains("Restore")
+  expect not prompt(game.after(:take_back(:window))).contains("Restore")
+  expect prompt(game.after(:restore(:coat))) == usual
+}
+
 // The move that a caption asks for, going by its words and by what can be seen in the house.
 fn obey(caption: Str, game: Game) -> Move {
   night = game.mystery.night

@@ -22,6 +22,7 @@ pub fn fetch_keys(edit game: Game) {
   })
 
   expect places.size == 1
+  game.play(:restore(places[0]))
   game.play(:search(places[0]))
   theirs = order_from_marks(game).filter(thing => game.account.disowned.has(thing))
   for thing in theirs { game.play(:follow(game.mystery.night.act(thing))) }

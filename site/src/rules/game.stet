@@ -22,6 +22,8 @@ pub type Move =
   // mustn't cost any time.
   | misstep(act: Act)
   | move_row(thing: Thing, to: Int)
+  | cross_out(thing: Thing)
+  | restore(thing: Thing)
 
 Move is Json
 
@@ -148,9 +150,9 @@ pub fn Game.play(edit self, move: Move) {
       == ((old @opened).has(latch) or move == :open(latch) and old @is_solid(latch))
   }
 
-  // A search turns something up just when it's in the right place.
+  // A search turns something up just when it's in the right place, and that isn't crossed out.
   claim if move is :search(thing) and old @phase() == :searching and old @can_enter(thing.room) {
-    (@phase() != :searching) == (thing == @mystery.hiding_place)
+    (@phase() != :searching) == (thing == @mystery.hiding_place and not old @is_crossed_out(thing))
   }
 
   // Their trail is followed by its true next step and no other, and at its end they never refuse.
@@ -163,7 +165,8 @@ pub fn Game.play(edit self, move: Move) {
   // No other move searches, follows or asks for you.
   claim every thing: Thing {
     @searched.has(thing)
-      == ((old @searched).has(thing) or move == :search(thing) and old @phase() == :searching)
+      == ((old @searched).has(thing)
+        or move == :search(thing) and old @phase() == :searching and not old @is_crossed_out(thing))
   }
 
   // Retracing and asking start over when your denials change, and only then.
@@ -204,6 +207,8 @@ pub fn Game.play(edit self, move: Move) {
     :ask => if @phase() == :asking { @has_asked = true }
     :misstep(act) => if @is_wrong_guess(act) { @time = later(@time, misstep_minutes) }
     :move_row(thing, to) => if account.disowned.has(thing) { @workings.move_row(thing, to) }
+    :cross_out(thing) => @workings.cross_out(thing)
+    :restore(thing) => @workings.restore(thing)
   }
 
   if subject_of(move) is some(thing) { @workings.note(thing, @account, account) }
@@ -296,9 +301,25 @@ pub fn Game.can_enter(self, room: Room) -> Bool {
 }
 
 pub fn Game.can_search(self, thing: Thing) -> Bool {
-  claim result == (@phase() == :searching and not @searched.has(thing))
+  claim result
+    == (@phase() == :searching
+      and not @searched.has(thing)
+      and not @workings.crossed_out.has(thing))
 
-  @phase() == :searching and @can_enter(thing.room) and not @searched.has(thing)
+  @phase() == :searching
+    and @can_enter(thing.room)
+    and not @searched.has(thing)
+    and not @is_crossed_out(thing)
+}
+
+pub fn Game.is_crossed_out(self, thing: Thing) -> Bool { @workings.crossed_out.has(thing) }
+
+pub fn Game.has_nowhere_to_search(self) -> Bool {
+  claim result
+    == (@phase() == :searching
+      and every thing: Thing { @searched.has(thing) or @workings.crossed_out.has(thing) })
+
+  @phase() == :searching and not Thing.all.any(thing => @can_search(thing))
 }
 
 // The keys belong to whoever did the act in which they were put down.

@@ -132,3 +132,19 @@ test "the clock stops at noon, and the keys can still be had" {
   detective.fetch_keys(edit game)
   expect game.time == 240 and game.phase() == :found
 }
+
+test "only a row can be crossed out, and its cross outlasts taking back" {
+  var game = replay(Mystery(1), [:cross_out(:post), :disown(:coat), :cross_out(:coat)])
+  for move in [Move.cross_out(:coat), :take_back(:coat), :disown(:post), :disown(:coat)] {
+    game.play(move)
+    expect game.workings.crossed_out == [:coat]
+  }
+}
+
+test "a crossed-out place can't be searched, and crossing out a searched one undoes nothing" {
+  var game = ready_to_search()
+  for move in [Move.cross_out(:fern), :search(:fern)] { game.play(move) }
+  expect game.searched.is_empty() and game.time == 0
+  for move in [Move.restore(:fern), :search(:fern), :cross_out(:fern)] { game.play(move) }
+  expect game.searched == [:fern] and game.time == 5
+}

@@ -13,6 +13,8 @@ const every_kind: List<Move> = [
   :follow(Act { thing: :cup, way: :first }),
   :misstep(Act { thing: :cup, way: :second }),
   :move_row(:post, 6),
+  :cross_out(:cup),
+  :restore(:cup),
   :reorder(:post, 6),
 ]
 

@@ -19,12 +19,14 @@ pub fn find_a_way_out(edit game: Game) {
   fetch_keys(edit game)
 }
 
-// Any complete account leads to the keys, without a word of it being changed.
+// Any complete account leads to the keys, without a word of it being changed, however late it is
+// and whatever is crossed out.
 fn fetch_keys(edit game: Game) {
   proved require game.phase() != :remembering
   claim game.phase() == :found
   claim game.account == old game.account and identical(game.mystery, old game.mystery)
 
+  game.play(:restore(game.mystery.hiding_place))
   game.play(:search(game.mystery.hiding_place))
   while game.phase() == :retracing and game.their_next_step() is some(act) {
     invariant game.account == old game.account and identical(game.mystery, old game.mystery)

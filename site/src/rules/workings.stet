@@ -2,10 +2,10 @@
 import ./account { Account }
 import ./house { Thing }
 
-pub type Workings { pub readonly rows: List<Thing> }
+pub type Workings { pub readonly rows: List<Thing>, pub readonly crossed_out: List<Thing> }
   claim @rows.all_distinct(thing => thing)
 
-pub fn Workings.new() -> Workings { Workings { rows: [] } }
+pub fn Workings.new() -> Workings { Workings { rows: [], crossed_out: [] } }
 
 // There's a row for just what's told or disowned, and yours are in your story's order.
 pub spec fn Workings.agree_with(self, account: Account) -> Bool {
@@ -36,4 +36,12 @@ pub fn Workings.move_row(edit self, thing: Thing, to: Int) {
   if not (0 <= to < @rows.size) { return }
   _ = @rows.remove(from)
   @rows.insert(to, thing)
+}
+
+pub fn Workings.cross_out(edit self, thing: Thing) {
+  if @rows.has(thing) and not @crossed_out.has(thing) { @crossed_out.push(thing) }
+}
+
+pub fn Workings.restore(edit self, thing: Thing) {
+  if @rows.has(thing) { @crossed_out.retain(other => other != thing) }
 }
