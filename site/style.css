@@ -13,6 +13,7 @@
   --pink-text: #bd0f6e;
   --yellow-text: #835400;
   --overprint: #1b1a6b;
+  --pencil: #4f4c55;
   --pink-light: #ff8fca;
   --pink-wash: #fbcbd9;
   --yellow-wash: #fbe0a0;

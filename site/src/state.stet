@@ -92,9 +92,10 @@ pub fn open(latch: Latch) {
   Window.scroll_into_view(latch.name)
 }
 
+// The workings report an empty search themselves, so you keep your place in them.
 pub fn search(thing: Thing) {
   play(:search(thing))
-  if @phase == :searching { @leaf = :clues } else { show_scene() }
+  if @phase != :searching { show_scene() } else if @leaf != :workings { @leaf = :clues }
 }
 
 pub fn follow(act: Act) {

@@ -314,6 +314,10 @@ pub fn Game.can_search(self, thing: Thing) -> Bool {
 
 pub fn Game.is_crossed_out(self, thing: Thing) -> Bool { @workings.crossed_out.has(thing) }
 
+pub fn Game.was_searched_in_vain(self, thing: Thing) -> Bool {
+  @searched.has(thing) and thing != @mystery.hiding_place
+}
+
 pub fn Game.has_nowhere_to_search(self) -> Bool {
   claim result
     == (@phase() == :searching

@@ -17,7 +17,7 @@ test "each price is given beside the choices that cost it" {
   (search, guess) = ("An empty search takes 5 minutes.", "Each wrong guess takes 1 minute.")
   tab = open_tab("/")
   set_up(tab)
-  for leaf in ["Close up", "The keys"] {
+  for leaf in ["Close up", "The keys", "Workings"] {
     tab.click(leaf)
     expect tab.is_visible(search) and not tab.is_visible(guess)
   }
@@ -56,7 +56,8 @@ test "empty searches and wrong guesses make you late, until you begin again" {
   expect time_on(tab) == "8:08"
   tab.click("Begin again")
   tab.click("Forget it")
-  expect time_on(tab) == "8:00"
+  tab.click("Workings")
+  expect time_on(tab) == "8:00" and tab.count(css(".entry")) == 0
 }
 
 test "the clock stops at noon, and the ending is the same" {

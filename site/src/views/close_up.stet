@@ -41,6 +41,8 @@ pub view CloseUp(thing: Thing) {
       <button class="press" on.click={state.search(thing)}>"Look for the keys here"</button>
       <p class="price">{search_price}</p>
     </div>
+  } else if state.phase == :searching and state.game.is_crossed_out(thing) {
+    <div class="look-here"><p class="price">"Crossed out in your workings."</p></div>
   }
 }
 

@@ -29,19 +29,30 @@ view Search() {
   <h3 class="label">"Where will you look for the keys?"</h3>
   <p class="price">{search_price}</p>
   <div class="places">
-    for thing in Thing.all {
-      <button
-        aria-label="Search the {thing.name}"
-        disabled={not state.game.can_search(thing)}
-        on.click={state.search(thing)}
-      >
-        {thing.name}
-      </button>
-    }
+    for thing in Thing.all { <Place thing={thing}/> }
   </div>
   <p class="report" role="status">
     if state.game.searched.last() is some(thing) { {search_report(state.game, thing)} }
   </p>
+}
+
+view Place(thing: Thing) {
+  is_searched = state.game.searched.has(thing)
+  is_crossed_out = state.game.is_crossed_out(thing)
+
+  <button
+    class.searched={is_searched}
+    class.crossed-out={is_crossed_out}
+    aria-label="Search the {thing.name}"
+    aria-describedby="why-not-{thing.name}"
+    disabled={not state.game.can_search(thing)}
+    on.click={state.search(thing)}
+  >
+    <span>{thing.name}</span>
+    <small id="why-not-{thing.name}">
+      if is_searched { "searched" } else if is_crossed_out { "crossed out" }
+    </small>
+  </button>
 }
 
 view Drawers() {

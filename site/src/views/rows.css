@@ -37,13 +37,49 @@
 /* A row is only ever moved by its handle, and yours have none. */
 .rows :global(li):not(:has(.theirs)) :global(.sortable-handle) { display: none }
 
-.entry { flex: 1; min-width: 0; color: var(--blue-text); font-size: 0.85rem; line-height: 1.25 }
-.entry b { color: var(--overprint); font-size: 1rem }
+/* The buttons have fixed columns, so that a search never slides under a pointer that was crossing out. */
+.entry {
+  display: grid;
+  flex: 1;
+  grid-template-columns: minmax(0, 1fr) 2.9rem 2.9rem;
+  column-gap: 0.25rem;
+  min-width: 0;
+  color: var(--blue-text);
+  font-size: 0.82rem;
+  line-height: 1.25;
+}
+
+.entry b { color: var(--overprint); font-size: 0.95rem }
 .entry p span { white-space: nowrap }
 .marks { font-style: italic }
 
-.whose { padding: 0.05rem 0.25rem; background: var(--pink-wash); font-size: 0.62rem; letter-spacing: 0.04em }
+.whose { display: inline-block; padding: 0.05rem 0.25rem; background: var(--pink-wash); font-size: 0.62rem; letter-spacing: 0.04em }
 .theirs .whose { background: var(--yellow); color: var(--overprint) }
+
+.crossed-out p,
+.crossed-out b { color: var(--pencil) }
+
+.crossed-out p:first-child { text-decoration: line-through 1px var(--pencil) }
+
+.look { grid-area: 1 / 2 / 3; display: grid; align-items: center; color: var(--pink-text); text-align: center }
+.cross { grid-area: 1 / 3 / 3 }
+
+.look,
+.entry button { font: 0.68rem / 1.1 var(--font-label) }
+
+.entry button {
+  height: 100%;
+  min-width: 0;
+  min-height: 0;
+  padding: 0 0.15rem;
+  border: 1.5px solid var(--blue);
+  background: var(--pink-wash);
+  box-shadow: none;
+  color: var(--overprint);
+  white-space: normal;
+}
+
+.entry button.cross { border: 1.5px dashed var(--pencil); background: none; color: var(--pencil) }
 
 /* Here it's the page that scrolls, so the clues stick to the top of what shows of it. */
 @media (max-width: 56rem) {

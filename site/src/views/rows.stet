@@ -1,6 +1,7 @@
 // The workings. Nothing here may depend on whether the player is right.
 import extra/sortable { Sortable }
 import ../prose/clues { meaning }
+import ../prose/hours { search_price }
 import ../prose/things { residue }
 import ../rules/house { Thing }
 import ../rules/latch { Latch }
@@ -40,13 +41,21 @@ view PinnedClues() {
         for clue in found { <li>{meaning(clue, state.game.mystery.facts)}</li> }
       </ul>
     }
+    if state.phase == :searching { <p class="price">{search_price}</p> }
   </div>
 }
 
 view Row(thing: Thing) {
   is_theirs = state.account.disowned.has(thing)
+  is_crossed_out = state.game.is_crossed_out(thing)
+  verb = if is_crossed_out { "Restore" } else { "Cross out" }
 
-  <div class="entry" class.theirs={is_theirs} data-row={thing.name}>
+  <div
+    class="entry"
+    class.theirs={is_theirs}
+    class.crossed-out={is_crossed_out}
+    data-row={thing.name}
+  >
     <p>
       <b>{thing.name}</b> " "
       <span class="label whose">
@@ -58,5 +67,23 @@ view Row(thing: Thing) {
       <span>"{residue(state.night.mark_on(thing))} on it,"</span> " "
       <span>"{residue(thing)} on the hands"</span>
     </p>
+
+    // This keeps the focus when its button goes.
+    <div class="look" tabindex="-1">
+      if state.game.can_search(thing) {
+        <button aria-label="Search the {thing.name}" on.click={state.search(thing)}>
+          "Search"
+        </button>
+      } else if state.game.was_searched_in_vain(thing) {
+        "Searched in vain"
+      }
+    </div>
+    <button
+      class="cross"
+      aria-label="{verb} the {thing.name}"
+      on.click={state.play(if is_crossed_out { :restore(thing) } else { :cross_out(thing) })}
+    >
+      {verb}
+    </button>
   </div>
 }

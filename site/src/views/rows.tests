@@ -1,5 +1,7 @@
 import test_tabs { BrowserTab, css, open_blank_tab, open_tab }
-import ../player { expect_in_sight, open_what_is_solid, say, set_up, time_on }
+import ../player {
+  expect_in_sight, finish, first_night, open_what_is_solid, retrace, say, set_up, time_on,
+}
 
 with test_tabs
 
@@ -114,4 +116,99 @@ test "the four clues are in sight with the first row, and with the last" {
 
     tab.scroll_by(row_of(thing), 0.0, 2000.0)
   }
+}
+
+test "a crossed-out place can't be searched from anywhere, and pencilling changes nothing else" {
+  set_time_limit(240s)
+  tab = open_tab("/")
+  set_up(tab)
+  tab.click("Workings")
+  caption = tab.texts(css(".caption"))
+  tab.click("Cross out the record")
+  expect tab.is_visible("Search the cup") and not tab.is_visible("Search the record")
+  expect tab.texts(css(".caption")) == caption and tab.is_focused("Restore the record")
+  tab.click("Look at the record")
+  expect tab.texts(css(".look-here")) == ["Crossed out in your workings."]
+  tab.click("The keys")
+  expect tab.is_disabled("Search the record")
+  tab.click("Workings")
+  for (thing, _) in first_night {
+    if thing != "record" { tab.click("Cross out the {thing}") }
+  }
+
+  expect tab.has_text(css(".caption"), "Restore something")
+  say(tab, "record", "Take it back")
+  tab.click("That wasn’t me")
+  tab.click("Go over your workings")
+  expect tab.texts(css(".crossed-out b")).join(" ")
+    == "coat post fire cup fern tap chair {upstairs} record"
+  tab.click("Restore the record")
+  tab.click("Search the record")
+  expect tab.texts(css("h2")) == ["The keys were here."]
+  retrace(tab, ["cup"])
+  tab.click("Workings")
+  tab.click("Cross out the record")
+  carry(tab, "cup", "up", 1)
+  expect rows_on(tab) == "coat post cup fire fern tap chair {upstairs} record"
+  expect tab.texts(css(".look")).join("") == ""
+  retrace(tab, ["record"])
+  expect tab.is_visible("They played a record out loud. And then?")
+  finish(tab, "8:00, early.")
+}
+
+test "a place that was searched in vain says so, and doesn't look like one that's crossed out" {
+  set_time_limit(120s)
+  tab = open_tab("/")
+  set_up(tab)
+  tab.click("Workings")
+  tab.click("Cross out the cat")
+  tab.click("Search the fern")
+  expect tab.texts(row_of("fern", ".look")) == ["Searched in vain"] and time_on(tab) == "8:05"
+  expect tab.is_focused(row_of("fern", ".look"))
+  tab.click("The keys")
+  expect tab.texts(css(".places .searched > *")) == ["fern", "searched"]
+  expect tab.texts(css(".places .crossed-out > *")) == ["cat", "crossed out"]
+}
+
+test "two tabs share a night's workings, and beginning again clears just that night's" {
+  set_time_limit(120s)
+  (tab, same, other) = (open_tab("/?night=1"), open_tab("/?night=1"), open_tab("/?night=6"))
+  for (player, thing) in [(tab, "coat"), (other, "post"), (same, "post")] {
+    say(player, thing, "That wasn’t me")
+    player.click("Workings")
+    player.click("Cross out the {thing}")
+  }
+
+  tab.reload()
+  expect rows_on(tab) == "coat post" and tab.count(css(".crossed-out")) == 2
+  tab.click("Begin again")
+  tab.click("Forget it")
+  say(tab, "coat", "That wasn’t me")
+  expect rows_on(same) == "coat" and same.count(css(".crossed-out")) == 0
+  expect rows_on(other) == "post" and other.count(css(".crossed-out")) == 1
+}
+
+const from_before_the_clock = [
+  `{"latest":1,"moves":[[1,[{"recall":{"thing":"coat","way":"third"}},`,
+  `{"recall":{"thing":"post","way":"second"}},{"open":"front_room_door"},{"open":"kitchen_door"},`,
+  `{"disown":"fire"},{"disown":"record"},{"disown":"cup"},`,
+  `{"recall":{"thing":"fern","way":"second"}},{"recall":{"thing":"tap","way":"third"}},`,
+  `{"recall":{"thing":"chair","way":"second"}},{"open":"stair_gate"},`,
+  `{"recall":{"thing":"stairs","way":"second"}},{"recall":{"thing":"cat","way":"second"}},`,
+  `{"open":"bathroom_door"},{"recall":{"thing":"bath","way":"second"}},{"open":"bedroom_door"},`,
+  `{"recall":{"thing":"book","way":"second"}},{"recall":{"thing":"mirror","way":"second"}},`,
+  `{"recall":{"thing":"window","way":"first"}},{"search":"fern"},{"search":"record"},`,
+  `{"follow":{"thing":"cup","way":"first"}},{"follow":{"thing":"record","way":"first"}},`,
+  `{"follow":{"thing":"fire","way":"first"}},"ask"]]],"endings":["handed_back"]}`,
+].join("")
+
+test "a save from before the clock has its ending, its rows and its empty searches" {
+  set_time_limit(120s)
+  tab = open_blank_tab()
+  tab.store(:local, "you-came-in", from_before_the_clock)
+  tab.visit("/")
+  expect rows_on(tab) == as_set_up and tab.count(css(".crossed-out, .damage")) == 0
+  tab.click("The keys")
+  expect tab.texts(css("h2")) == ["Still Warm"] and time_on(tab) == "8:05"
+  expect tab.has_text(css(".setting-off"), "You leave at 8:05, just in time.")
 }
