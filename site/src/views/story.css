@@ -21,3 +21,4 @@
 mark { background: var(--yellow-wash); color: var(--overprint) }
 
 details { margin-top: auto }
+details p { margin-top: 0.6rem }

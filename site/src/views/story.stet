@@ -1,6 +1,6 @@
 // The night so far, in your own words.
 import ../prose/acts { telling }
-import ../prose/hours { deadline }
+import ../prose/hours { deadline, guess_price, search_price }
 import ../prose/remarks { clock }
 import ../rules/house { whole_night }
 import ../state
@@ -36,7 +36,7 @@ view Inks() {
     </li>
     <li class="theirs"><b>"Yellow"</b> " is whatever you say wasn’t you."</li>
   </ul>
-  <p>"Anything that you say can be taken back."</p>
+  <p>"Anything that you say can be taken back. Looking in the wrong place takes time."</p>
 }
 
 view Recital() {
@@ -55,5 +55,20 @@ view Recital() {
       for thing in state.account.disowned { <mark>"It wasn’t you at the {thing.name}."</mark> " " }
     </p>
   }
-  <details><summary>"How to play"</summary><Inks/></details>
+  <details><summary>"How to play"</summary><Inks/><Advice/></details>
+}
+
+view Advice() {
+  <p>
+    <b>"Workings"</b>
+    " has a row for each thing that you’ve told or disowned. Move their rows in among yours until the marks join up, "
+    "and cross out what the clues rule out. A crossed-out place can’t be searched until you restore it. "
+    "Nothing there says whether you’re right."
+  </p>
+  <p>
+    <b>"Leave by {deadline}."</b>
+    " {search_price} While you retrace their steps, {guess_price.lower_ascii()} All else is free. "
+    "The clock stops at noon, and you can get the keys however late you are."
+  </p>
+  <p>"Each night keeps its own workings and clock. Only “Begin again” gives time back, and it clears the workings too."</p>
 }
