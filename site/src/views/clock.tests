@@ -1,5 +1,5 @@
 import test_tabs { css, open_tab }
-import ../player { finish, first_night, say, set_up, time_on }
+import ../player { finish, first_night, lose_the_keys_to_them, say, set_up, time_on }
 
 with test_tabs
 
@@ -95,4 +95,16 @@ test "“How to play” explains the workings and the prices" {
   ] {
     expect tab.has_text(css("details"), words)
   }
+}
+
+test "a double click on “Pick up their trail” isn't a guess, but one on a choice is two" {
+  set_time_limit(120s)
+  tab = open_tab("/")
+  tab.resize(1280, 800)
+  lose_the_keys_to_them(tab)
+  pressed = tab.bounding_box("Pick up their trail")
+  tab.double_click("Pick up their trail")
+  expect pressed.overlaps(tab.bounding_box(css(".choices"))) and time_on(tab) == "8:00"
+  tab.double_click("They hunted for one song")
+  expect time_on(tab) == "8:02"
 }
