@@ -39,7 +39,8 @@ action confirm_forgetting() {
   skip if running
 
   seed = state.seed
-  detail = "The doors will shut, your story and workings will be blank, and it will be 8:00. " + "The night itself stays the same."
+  detail = "The doors will shut, your story and workings will be blank, and it will be 8:00. "
+    + "The night itself stays the same."
   if await dialog.confirm("Forget night {seed}?", detail: detail, accept: "Forget it") {
     state.forget(seed)
   }

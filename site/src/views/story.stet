@@ -70,5 +70,7 @@ view Advice() {
     " {search_price} While you retrace their steps, {guess_price.lower_ascii()} All else is free. "
     "The clock stops at noon, and you can get the keys however late you are."
   </p>
-  <p>"Each night keeps its own workings and clock. Only “Begin again” gives time back, and it clears the workings too."</p>
+  <p>
+    "Each night keeps its own workings and clock. Only “Begin again” gives time back, and it clears the workings too."
+  </p>
 }
