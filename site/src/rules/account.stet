@@ -32,6 +32,30 @@ pub spec fn Account.story_without(self, thing: Thing) -> [Act] {
   @story.filter(act => act.thing != thing)
 }
 
+pub spec fn Account.told(self) -> [Thing] {
+  claim every thing: Thing {
+    result.has(thing) == (@mentions(thing) and not @disowned.has(thing))
+  }
+
+  @story.map(act => act.thing)
+}
+
+// Just this thing has changed hands, if anything has. If it's newly yours, it ends your story.
+pub spec fn Account.differs_just_in(self, thing: Thing, before: Account) -> Bool {
+  opaque
+
+  (every other: Thing {
+    other == thing or @disowned.has(other) == before.disowned.has(other)
+  })
+    and if not @told().has(thing) {
+      identical(@told(), before.told().filter(other => other != thing))
+    } else if before.told().has(thing) {
+      identical(@told(), before.told())
+    } else {
+      identical(@told(), before.told() + [thing])
+    }
+}
+
 // A new recollection goes at the end of the story. A second thought keeps the first one's place.
 pub fn Account.recall(edit self, act: Act) {
   claim @story.has(act)
@@ -39,6 +63,7 @@ pub fn Account.recall(edit self, act: Act) {
   claim @story_without(act.thing) == old @story_without(act.thing)
   claim every i, other in old @story { @story.get(i)?.thing == other.thing }
   claim @disowned == (old @disowned).filter(thing => thing != act.thing)
+  claim @differs_just_in(act.thing, old self)
 
   @disowned.retain(thing => thing != act.thing)
   match @story.find_where(other => other.thing == act.thing) {
@@ -51,6 +76,7 @@ pub fn Account.take_back(edit self, thing: Thing) {
   claim not @mentions(thing)
   claim @story == (old @story).filter(act => act.thing != thing)
   claim @disowned == (old @disowned).filter(other => other != thing)
+  claim @differs_just_in(thing, old self)
 
   @story.retain(act => act.thing != thing)
   @disowned.retain(other => other != thing)
@@ -63,6 +89,7 @@ pub fn Account.disown(edit self, thing: Thing) {
   claim if was_theirs { @disowned == old @disowned } else { @disowned == old @disowned + [thing] }
   claim @your_minutes() == old @your_minutes() - (if was_yours { thing.minutes } else { 0 })
   claim @their_minutes() == old @their_minutes() + (if was_theirs { 0 } else { thing.minutes })
+  claim @differs_just_in(thing, old self)
 
   @story.retain(act => act.thing != thing)
   if not @disowned.has(thing) { @disowned.push(thing) }

@@ -1,6 +1,6 @@
 // How a morning ends depends on who had the keys, and on who has more of the night.
 import json { Json }
-import ./game { Game }
+import ./game { Game, have_same_progress }
 
 pub type Ending = own_hands | to_the_minute | lodger | handed_back | passenger | visitor
 Ending is Json
@@ -32,4 +32,9 @@ pub fn ending_of(game: Game) -> Ending? {
   } else {
     if yours == game.mystery.night.minutes { :to_the_minute } else { :own_hands }
   }
+}
+
+pub proof fn ignores_clock_and_workings(one: Game, other: Game) {
+  require have_same_progress(one, other)
+  claim ending_of(one) == ending_of(other)
 }

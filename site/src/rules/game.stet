@@ -64,6 +64,8 @@ pub fn Game.new(take mystery: Mystery) -> Game {
   claim result.account.disowned.is_empty() and result.opened.is_empty()
   claim result.account.story.is_empty() and result.searched.is_empty() and not result.has_asked
   claim result.time == 0
+    and result.workings.rows.is_empty()
+    and result.workings.crossed_out.is_empty()
 
   Game { mystery }
 }
@@ -191,13 +193,81 @@ pub fn Game.play(edit self, move: Move) {
 
   claim @time == min(old @time + price, 240)
   claim @time >= old @time
+  claim if move is :misstep(_) { have_same_progress(self, old self) }
+
+  // Pencilling changes the workings, and nothing else.
+  claim if move is :move_row(_, _) | :cross_out(_) | :restore(_) {
+    have_same_progress(self, old self) and @time == old @time
+  }
+
+  // A row joins at the bottom, or goes there when you own up to it. Second thoughts don't move it.
+  spec rows = (old @workings).rows
+  claim if move is :recall(act) {
+    if old @can_enter(act.thing.room) and not (old @account).told().has(act.thing) {
+      @workings.rows == rows.filter(row => row != act.thing) + [act.thing]
+    } else {
+      @workings.rows == rows
+    }
+  }
+
+  claim if move is :disown(thing) {
+    if old @can_enter(thing.room) and not rows.has(thing) {
+      @workings.rows == rows + [thing]
+    } else {
+      @workings.rows == rows
+    }
+  }
+
+  claim if move is :take_back(thing) { @workings.rows == rows.filter(row => row != thing) }
+
+  // Their rows keep their positions when you reorder your story, and go where you move them.
+  claim if move is :reorder(_, _) {
+    every i, row in rows {
+      not @account.disowned.has(row) or @workings.rows.get(i) == row
+    }
+  }
+
+  claim if move is :move_row(thing, to) {
+    if @account.disowned.has(thing) and 0 <= to < rows.size {
+      @workings.rows.get(to) == thing
+        and @workings.rows.filter(row => row != thing) == rows.filter(row => row != thing)
+    } else {
+      @workings.rows == rows
+    }
+  }
+
+  // Nothing else moves a row, so retracing can't give the true order away.
+  claim if subject is none and move is not :move_row(_, _) { @workings.rows == rows }
+
+  // A cross comes or goes just when you say so, on its row.
+  claim every thing: Thing {
+    @workings.crossed_out.has(thing)
+      == if (old @account).mentions(thing)
+          and (move == :cross_out(thing) or move == :restore(thing)) {
+            move is :cross_out(_)
+          } else {
+            (old @workings).crossed_out.has(thing)
+          }
+  }
 
   var account = @account
   match move {
-    :recall(act) => if @can_enter(act.thing.room) { account.recall(act) }
-    :disown(thing) => if @can_enter(thing.room) { account.disown(thing) }
-    :take_back(thing) => account.take_back(thing)
-    :reorder(thing, to) => account.reorder(thing, to)
+    :recall(act) => if @can_enter(act.thing.room) {
+      account.recall(act)
+      @workings.note(act.thing, @account, account)
+    }
+    :disown(thing) => if @can_enter(thing.room) {
+      account.disown(thing)
+      @workings.note(thing, @account, account)
+    }
+    :take_back(thing) => {
+      account.take_back(thing)
+      @workings.note(thing, @account, account)
+    }
+    :reorder(thing, to) => {
+      account.reorder(thing, to)
+      @workings.follow_story(account)
+    }
     :open(latch) => if @can_open(latch) { @opened.push(latch) }
     :search(thing) => if @can_search(thing) {
       @searched.push(thing)
@@ -206,13 +276,10 @@ pub fn Game.play(edit self, move: Move) {
     :follow(act) => if @phase() == :retracing and @their_next_step() == act { @followed += 1 }
     :ask => if @phase() == :asking { @has_asked = true }
     :misstep(act) => if @is_wrong_guess(act) { @time = later(@time, misstep_minutes) }
-    :move_row(thing, to) => if account.disowned.has(thing) { @workings.move_row(thing, to) }
+    :move_row(thing, to) => @workings.move_row(thing, to, account)
     :cross_out(thing) => @workings.cross_out(thing)
     :restore(thing) => @workings.restore(thing)
   }
-
-  if subject_of(move) is some(thing) { @workings.note(thing, @account, account) }
-  if move is :reorder(_, _) { @workings.follow_story(account) }
 
   prove account.disowned.filter(thing => thing != subject)
     == @account.disowned.filter(thing => thing != subject)
@@ -228,6 +295,16 @@ pub fn Game.play(edit self, move: Move) {
   @account = account
 }
 
+// They're the same but for the clock and the workings.
+pub spec fn have_same_progress(one: Game, other: Game) -> Bool {
+  identical(one.mystery, other.mystery)
+    and identical(one.account, other.account)
+    and one.opened == other.opened
+    and one.searched == other.searched
+    and one.followed == other.followed
+    and one.has_asked == other.has_asked
+}
+
 spec fn have_same_denials(one: Account, other: Account) -> Bool {
   every thing: Thing { one.disowned.has(thing) == other.disowned.has(thing) }
 }
@@ -240,7 +317,7 @@ proof fn same_denials_same_steps(night: Night, one: Account, other: Account) {
 }
 
 // The thing that a move says something about.
-fn subject_of(move: Move) -> Thing? {
+spec fn subject_of(move: Move) -> Thing? {
   match move {
     :recall(act) => act.thing
     :disown(thing) | :take_back(thing) | :reorder(thing, _) => thing
