@@ -111,6 +111,8 @@ pub fn Account.reorder(edit self, thing: Thing, to: Int) {
   @story.insert(to, act)
   proof same_without(before[..from], act, before[from + 1..])
   proof same_without(rest[..to], act, rest[to..])
+
+  // Before and after, the story is the same `rest` with the act put into it.
   prove identical(before, before[..from] + [act] + before[from + 1..])
   prove identical(rest, before[..from] + before[from + 1..])
   prove identical(rest, rest[..to] + rest[to..])

@@ -101,7 +101,6 @@ pub fn Workings.follow_story(edit self, account: Account) {
   var rows = List<Thing>(), filled = 0
   for at, row in @rows {
     invariant rows.size == at and filled == yours_among(@rows[..at], account).size
-    invariant filled <= account.story.size
     invariant identical(yours_among(rows, account), account.told()[..filled])
     invariant every i in 0..at {
       if account.disowned.has(@rows[i]) or account.disowned.has(rows[i]) { rows[i] == @rows[i] }
@@ -142,7 +141,10 @@ pub fn Workings.move_row(edit self, thing: Thing, to: Int, account: Account) {
 proof fn inserting_moves_nothing_else(others: [Thing], to: Int, thing: Thing, account: Account) {
   require 0 <= to <= others.size and not others.has(thing) and account.disowned.has(thing)
 
+  require others.all_distinct(row => row)
+
   spec rows = others[..to] + [thing] + others[to..]
+  claim rows.all_distinct(row => row)
   claim every row: Thing { rows.has(row) == (others.has(row) or row == thing) }
   claim identical(rows.filter(row => row != thing), others)
   claim identical(yours_among(rows, account), yours_among(others, account))
