@@ -11,8 +11,11 @@
 
 .rows { gap: 0 }
 
+/* The list sets a lifted row's `position` itself. */
 .rows :global(li) {
-  position: relative;
+  display: flex;
+  align-items: stretch;
+  gap: 0;
   margin: 0;
   padding: 0.2rem 0 0.2rem 1.8rem;
   border: 0;
@@ -22,13 +25,13 @@
 }
 
 .rows :global(.sortable-handle) {
-  position: absolute;
-  inset: 0.2rem auto 0.2rem 0;
+  flex: none;
+  align-self: stretch;
   width: 1.5rem;
   height: auto;
   min-width: 0;
   min-height: 0;
-  margin: 0;
+  margin: 0 0.3rem 0 -1.8rem;
   padding: 0;
   background-color: var(--yellow);
   color: var(--overprint);

@@ -212,3 +212,24 @@ test "a save from before the clock has its ending, its rows and its empty search
   expect tab.texts(css("h2")) == ["Still Warm"] and time_on(tab) == "8:05"
   expect tab.has_text(css(".setting-off"), "You leave at 8:05, just in time.")
 }
+
+test "in a small window, a row that you carry or tab to stays clear of the clues" {
+  set_time_limit(240s)
+  (width, height) = each((360, 640), (844, 390), (1024, 620))
+  tab = open_blank_tab()
+  tab.resize(width, height)
+  tab.set_reduced_motion(true)
+  tab.store(:local, "you-came-in", from_before_the_clock)
+  tab.visit("/")
+  open_what_is_solid(tab)
+  tab.click("Workings")
+  expect not tab.overflows_horizontally(css("html"))
+  expect not tab.overflows_horizontally(css("[role=tablist]"))
+  carry(tab, "cup", "down", 9)
+  expect tab.texts(css(".entry b")).last() == "cup"
+  for (key, presses) in [("space", 1), ("up", 10), ("space", 1), ("shift+tab", 4)] {
+    for _ in 0..presses { tab.press(key) }
+    expect_in_sight(tab, css(".rows :focus"), height)
+    expect not tab.bounding_box(css(":focus")).overlaps(tab.bounding_box(css(".pinned")))
+  }
+}
