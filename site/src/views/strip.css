@@ -44,8 +44,10 @@
 
 .lane :global(ul) { flex: none; min-width: 0; min-height: 0 }
 
+/* The list sets a lifted block's `position` itself. */
+.lane :global(li):not(:popover-open) { position: relative }
+
 .lane :global(li) {
-  position: relative;
   display: flex;
   align-items: stretch;
   gap: 0;

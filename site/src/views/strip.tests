@@ -71,3 +71,13 @@ test "you're told that their trail is only in the order of your denials, and it 
   expect tab.texts(css(".strip .step")) == ["1"]
   expect tab.name_of(css(".lane.theirs li:first-child .block")).starts_with("Step 1: cup")
 }
+
+test "a lifted block stays on the strip when the page is scrolled" {
+  set_time_limit(120s)
+  tab = open_tab("/")
+  tab.resize(390, 800)
+  tab.set_reduced_motion(true)
+  tell(tab, 2)
+  tab.press_in("Move the post", "space")
+  expect (tab.bounding_box("Move the post").y - tab.bounding_box("Move the coat").y).abs() < 8.0
+}
