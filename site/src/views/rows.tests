@@ -233,3 +233,17 @@ test "in a small window, a row that you carry or tab to stays clear of the clues
     expect not tab.bounding_box(css(":focus")).overlaps(tab.bounding_box(css(".pinned")))
   }
 }
+
+test "putting a row down on another row's buttons doesn't press them" {
+  set_time_limit(120s)
+  tab = open_blank_tab()
+  tab.add_touch_screen()
+  tab.resize(1280, 800)
+  tab.visit("/")
+  set_up(tab)
+  tab.click("Workings")
+  tab.drag("Move the cup’s row", "Search the coat")
+  tab.tap("Move the record’s row")
+  tab.tap("Search the post")
+  expect rows_on(tab).starts_with("cup coat record post fire") and time_on(tab) == "8:00"
+}
