@@ -69,7 +69,8 @@ The clock never changes which ending you get.
 
 Each night saves its own workings and clock. Only "Begin again" gives time back, and it clears that
 night's workings too. A save from before there was a clock has the rows that its moves give, and is
-charged for its empty searches alone.
+charged for its empty searches alone. If damage loses a retraced step, the steps after it aren't
+charged as wrong guesses.
 
 ## The rules, and what's proved
 
@@ -81,8 +82,8 @@ The rules are in site/src/rules, which has no vars or views. `stet prove` proves
   out every other. By the time that you may search, all four will open. Going from mark to mark
   gives the true order, and no other.
 - **You're never stuck.** From any muddle, there are moves that end with the keys, and any complete
-  account leads to them as it stands. If the rooms that you can reach are settled and there are
-  others, a door can be opened.
+  account leads to them as it stands, however late it is and whatever is crossed out. If the rooms
+  that you can reach are settled and there are others, a door can be opened.
 - **The truth is accepted.** Whatever you disown, a true account of the rest is complete if it fits
   your minutes, and no account that runs over them is. A complete one shares out all 33 minutes.
 - **The inks don't lie.** A recollection is in register exactly when it's what was done, it's over
@@ -105,6 +106,14 @@ The rules are in site/src/rules, which has no vars or views. `stet prove` proves
 - **Any recollection or denial can be taken back,** even after the ending.
 - **The ending fits the morning:** who had the keys, who has more minutes, whether you kept none,
   and, if the keys and most of the night were yours, whether you used all your minutes.
+- **The workings have one row for each thing that's told or disowned,** and yours are in your story's
+  order. Each move does to the rows and crosses just what's said above, so they depend only on what
+  you've said, opened and pencilled, and never on the true order or the keys' place.
+- **Pencilling changes the workings and nothing else.** A place can be searched exactly when the
+  search is on, and it's neither searched nor crossed out.
+- **The clock** starts at 8:00, never goes back, and stops at noon. It moves by 5 for an empty
+  search, by 1 for a wrong guess, and for nothing else. It alone decides whether you're early, just
+  in time or late. Neither it nor the workings has any say in the ending.
 - **Recording a move** adds it to the end of its night's list, and leaves the other nights alone.
 - **Once a damaged save has been cut into pieces,** each night gets just the readable moves of its
   own entry, in order, and the endings found are just the readable ones. The cutting is only tested.
@@ -128,6 +137,12 @@ and the views hand the rules the right seed and moves. These are only tested.
 - **That the yellow trail doesn't mislead.** During the retracing, the caption says that it's only in
   the order of your denials. Retraced steps have larger, outlined footprints, and are numbered from
   1 on the strip, for a screen reader too.
+- **That the workings' words give nothing away.** They read the same in the true order as in a wrong
+  one, and show only the open drawers' clues. That they look the same is checked by eye.
+- **That the page gives the time, the prices and when you leave,** and that the caption suggests
+  restoring just when it should.
+- **That the clues stay in sight of the rows,** and that at 390 by 800 a close-up's evidence and
+  choices are in sight with your minutes.
 - **That damage to one night's moves never changes another night, or the endings found,** even if
   the save is no longer JSON. That leaves out damage that spells the start of another night's entry,
   such as `]],[6,[`, which can't be told from a real one.
@@ -143,7 +158,7 @@ careful reading, which is written out by hand in site/src/reader.tests.
 
 | In site/src | |
 |-|-|
-| rules/ | The night, the clues, the account, the moves and the save |
+| rules/ | The night, the clues, the account, the workings, the clock, the moves and the save |
 | prose/ | The evidence, memories, captions and endings |
 | art/ | The drawings, and where they go. site/inks.css gives them their color |
 | views/ | The page |
@@ -151,4 +166,5 @@ careful reading, which is written out by hand in site/src/reader.tests.
 
 It uses Stet's look, tabs, dialog and extra/sortable. It leaves out extra/zoomable, since the
 close-up already enlarges whatever you choose, and extra/undo, since a recollection has to be taken
-back in any order. Toasts and tooltips would hide words that a player needs to keep in sight.
+back in any order. Toasts and tooltips would hide words that a player needs to keep in sight. The
+workings aren't an extra/data_table, since their order is set by hand, and never by sorting a column.
