@@ -152,7 +152,7 @@ pub view Window(way: Way) {
     }
     :second => {
       <path
-        data-sign="morning everywhere but here"
+        data-sign="Morning has come everywhere but here"
         class="tint"
         d="M28 42h88v104{"q-11 7-22 0".repeat(4)}z"
       />
