@@ -18,8 +18,8 @@ only been tried in Chromium. No person has played it yet.
 - **Or say "That wasn't me".** You get the minutes back, and someone in yellow gains a little ink.
 - **Find the keys** from what's in the four drawers, once the whole night is accounted for. If they
   were put down in an act that you disowned, retrace the other figure's steps, and ask.
-- **Work it out in "Workings".** Move their rows in among yours until the marks join up, and cross
-  out the places that the clues rule out.
+- **Work it out in "Workings".** Move their rows in among yours until the marks join up, and press
+  each clue to cross out the places that it rules out.
 - **Leave by 8:05.** It's 8:00, and only wrong guesses take time.
 
 There are 9,999 nights and six endings. The address names the night, so you can send it to a friend.
@@ -57,6 +57,23 @@ rows. Their order is your guess at the whole night, and nothing says whether it'
   every unsearched one is crossed out.
 - A row offers a search whenever one is allowed there. If that finds nothing, you stay in the
   workings, and the row says so.
+
+### Crossing out by a clue
+
+Press a clue in the workings, at any stage, to cross out the rows that it rules out, whether they're
+yours or theirs, searched or not. You keep your place, and a line says how many are newly crossed out.
+
+- The egg timer rules out the things that took some other number of minutes.
+- The note rules out the things in its room.
+- The cassette rules out the thing that it names, and every row above it.
+- The diary rules out the thing that it names, and every row below it.
+
+**"Before" and "after" go by your rows as they stand,** and not by the true night, which the workings
+must never give away. So if your order is wrong, the cassette or the diary may cross out the keys'
+place, and you'll have to restore it. If the thing that one names has no row, it crosses out nothing.
+
+These are ordinary crosses, and each is restored from its own row. A row that joins or moves later
+isn't crossed out until you press again. A press never restores anything, and takes no time.
 
 ### The morning
 
