@@ -27,7 +27,7 @@ pub fn Facts.allow(self, clue: Clue, night: Night, place: Thing) -> Bool {
   }
 }
 
-fn is_brief(thing: Thing) -> Bool { thing.minutes < 3 }
+pub fn is_brief(thing: Thing) -> Bool { thing.minutes < 3 }
 
 pub fn Facts.all_allow(self, night: Night, place: Thing) -> Bool {
   Clue.all.all(clue => @allow(clue, night, place))
