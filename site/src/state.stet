@@ -5,8 +5,9 @@ import ./rules/ending { ending_of }
 import ./rules/game { Move, replay }
 import ./rules/house { Act, Thing, whole_night }
 import ./rules/latch { Latch }
-import ./rules/mystery { Mystery }
+import ./rules/mystery { Clue, Mystery }
 import ./rules/night { Seed, last_seed, seed_from }
+import ./rules/ruling_out { crosses_by }
 import ./rules/salvage { salvage }
 import ./rules/shelf { Shelf }
 
@@ -76,6 +77,19 @@ pub fn play(move: Move) {
   if reached is not none and reached != ending_of(@game) { show_scene() }
   save_what_was_salvaged()
   @saved.change(shelf => shelf.record(played, move, reached))
+}
+
+// Returns how many rows it newly crosses out. They're saved in one change, so that the game is
+// replayed only once.
+pub fn cross_out_by(clue: Clue) -> Int {
+  (played, crosses, reached) = (@seed, crosses_by(clue, @game), ending_of(@game))
+  if crosses.is_empty() { return 0 }
+  save_what_was_salvaged()
+  @saved.change(shelf => {
+    for move in crosses { shelf.record(played, move, reached) }
+  })
+
+  crosses.size
 }
 
 // Without this, a change to a damaged save would start from a blank one. The slot sets the old text

@@ -1,4 +1,6 @@
 // What's in the four drawers.
+import ../rules/game { Game }
+import ../rules/house { Thing }
 import ../rules/mystery { Clue, Facts }
 import ./finds { whereabouts }
 
@@ -19,4 +21,22 @@ pub fn meaning(clue: Clue, facts: Facts) -> Text {
     :note => "They aren’t {whereabouts(facts.not_in)}."
     :diary => "They were put down before anyone got to the {facts.gone_before.name}."
   }
+}
+
+// What to say once pressing a clue has newly crossed out this many rows.
+pub fn crossing_report(game: Game, clue: Clue, count: Int) -> Text {
+  rows = if count == 0 { "No rows" } else { count.with_noun("row", "rows") }
+  how = match clue {
+    :timer => " by the egg timer"
+    :note => " by the note"
+    :tape => onward_from(game, game.mystery.facts.still_had_after, "up")
+    :diary => onward_from(game, game.mystery.facts.gone_before, "down")
+  }
+
+  "{rows} newly crossed out{how}."
+}
+
+fn onward_from(game: Game, named: Thing, direction: Str) -> Text {
+  if not game.workings.rows.has(named) { return ": the {named.name} has no row" }
+  ", from the {named.name} {direction}"
 }

@@ -1,8 +1,27 @@
 .pinned { flex: none; background: var(--paper) }
 .pinned:not(:has(li, p)) { display: none }
-.pinned h3 { margin: 0 0 0.1rem; color: var(--pink-text) }
-.pinned ul { margin: 0; padding: 0 0 0 0.6rem; border-left: 4px solid var(--pink); list-style: none }
-.pinned li { margin: 0; color: var(--overprint); font-size: 0.85rem; font-weight: 700; line-height: 1.3 }
+.pinned h3 { margin: 0 0 0.2rem; color: var(--pink-text); letter-spacing: 0.02em }
+.pinned ul { display: grid; gap: 2px; margin: 0; padding: 0; list-style: none }
+.pinned li { display: grid; margin: 0 }
+
+/* A clue is dashed in pencil, like a row's own button for crossing out. */
+.pinned button {
+  justify-content: start;
+  min-height: 1.5rem;
+  padding: 0 0.3rem;
+  border: 1.5px dashed var(--pencil);
+  border-left: 4px solid var(--pink);
+  background: none;
+  box-shadow: none;
+  color: var(--overprint);
+  font: 700 0.85rem / 1.1 var(--font-sans);
+  text-align: start;
+  white-space: normal;
+  outline-offset: -2px;
+}
+
+.pinned button:hover { background: var(--pink-wash) }
+.outcome { margin-top: 0.2rem; color: var(--pencil); font-size: 0.85rem; font-style: italic; line-height: 1.2 }
 
 /* The rows scroll by themselves, under the clues. */
 .workings { position: relative; min-height: 0; margin: 0 -0.5rem -0.7rem; padding: 0 0.5rem; overflow-y: auto }
@@ -91,7 +110,7 @@
 
   .pinned { position: sticky; top: var(--covered); z-index: 1; padding: 0.3rem 0; border-bottom: 1.5px dotted var(--blue) }
   .workings { margin-bottom: 0; overflow: visible }
-  .workings .rows :global(*) { scroll-margin-top: calc(var(--covered) + 9rem) }
+  .workings .rows :global(*) { scroll-margin-top: calc(var(--covered) + 12rem) }
 }
 
 @media (max-width: 56rem) and (orientation: portrait) {

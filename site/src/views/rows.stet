@@ -1,10 +1,11 @@
 // The workings. Nothing here may depend on whether the player is right.
 import extra/sortable { Sortable }
-import ../prose/clues { meaning }
+import ../prose/clues { crossing_report, meaning }
 import ../prose/hours { search_price }
 import ../prose/things { residue }
 import ../rules/house { Thing }
-import ../rules/latch { Latch }
+import ../rules/mystery { Clue }
+import ../rules/ruling_out { found_clues }
 import ../state
 
 pub view Rows() {
@@ -32,17 +33,37 @@ pub view Rows() {
 }
 
 view PinnedClues() {
-  found = Latch.all.filter(latch => state.game.opened.has(latch)).filter_map(latch => latch.holds)
+  found = found_clues(state.game)
 
   <div class="pinned">
-    if not found.is_empty() {
-      <h3 class="label">"Clues to the keys"</h3>
-      <ul>
-        for clue in found { <li>{meaning(clue, state.game.mystery.facts)}</li> }
-      </ul>
-    }
+    if not found.is_empty() { <ClueButtons clues={found}/> }
     if state.phase == :searching { <p class="price">{search_price}</p> }
   </div>
+}
+
+view ClueButtons(clues: [Clue]) {
+  var report = "“Before” and “after” go by the order of the rows."
+  var presses = 0
+
+  fn press(clue: Clue) {
+    count = state.cross_out_by(clue)
+    @report = crossing_report(state.game, clue, count)
+    @presses += 1
+  }
+
+  <h3 id="press-a-clue" class="label">"Press a clue to cross out what it rules out"</h3>
+  <ul>
+    for clue in clues {
+      <li>
+        <button aria-describedby="press-a-clue" on.click={press(clue)}>
+          {meaning(clue, state.game.mystery.facts)}
+        </button>
+      </li>
+    }
+  </ul>
+
+  // The key has a screen reader say it again, even if it reads as it did before.
+  <p class="outcome" role="status"><span key={@presses}>{@report}</span></p>
 }
 
 view Row(thing: Thing) {

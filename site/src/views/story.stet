@@ -66,6 +66,12 @@ view Advice() {
     "Nothing there says whether you’re right."
   </p>
   <p>
+    <b>"Press a clue"</b>
+    " there to cross out all the rows that it rules out. The egg timer goes by their minutes, and the note by their room. "
+    "The cassette takes the thing that it names and every row above it, and the diary its thing and every row below it, "
+    "so put the rows in order first. A press is free, and never restores anything. Press again for rows that join later."
+  </p>
+  <p>
     <b>"Leave by {deadline}."</b>
     " {search_price} While you retrace their steps, {guess_price.lower_ascii()} All else is free. "
     "The clock stops at noon, and you can get the keys however late you are."

@@ -1,0 +1,200 @@
+import test_tabs { BrowserTab, css, open_tab }
+import ../player {
+  expect_in_sight, finish, open_what_is_solid, retrace, say, set_up, tell, time_on,
+}
+
+with test_tabs
+
+// The first night's clues.
+const timer = "They’re with a thing that took 3 or 4 minutes."
+const tape = "They’re still jingling after the coat."
+const note = "They aren’t in the kitchen."
+const diary = "They were put down before anyone got to the fire."
+
+const upstairs = "stairs cat bath book mirror window"
+
+// The rows are in the true order, and every drawer is open.
+fn set_up_in_order(tab: BrowserTab) {
+  tell(tab, 14, denying: ["cup", "record", "fire"])
+  tab.click("Workings")
+}
+
+fn report_on(tab: BrowserTab) -> Text { tab.texts(css(".pinned [role=status]"))[0] }
+
+fn press(tab: BrowserTab, clue: Str) -> Text {
+  tab.click(clue)
+  report_on(tab)
+}
+
+fn rows_on(tab: BrowserTab) -> Text { tab.texts(css(".entry b")).join(" ") }
+
+fn crossed_on(tab: BrowserTab) -> Text { tab.texts(css(".crossed-out b")).join(" ") }
+
+test "four presses leave just the record, and a reload keeps the crosses" {
+  set_time_limit(120s)
+  tab = open_tab("/")
+  set_up_in_order(tab)
+  expect tab.texts(css(".pinned h3")) == ["Press a clue to cross out what it rules out"]
+  expect report_on(tab) == "“Before” and “after” go by the order of the rows."
+  expect press(tab, timer) == "8 rows newly crossed out by the egg timer."
+  expect crossed_on(tab) == "coat post fern tap stairs cat mirror window"
+  expect press(tab, note) == "2 rows newly crossed out by the note."
+  expect press(tab, tape) == "No rows newly crossed out, from the coat up."
+  expect crossed_on(tab) == "coat post fern cup tap chair stairs cat mirror window"
+  expect press(tab, diary) == "3 rows newly crossed out, from the fire down."
+  for _ in 0..2 {
+    expect crossed_on(tab) == "coat post fern cup tap chair fire {upstairs}"
+    expect rows_on(tab) == "coat post fern cup record tap chair fire {upstairs}"
+    expect tab.texts(css(".look")).join("") == "Search" and time_on(tab) == "8:00"
+    tab.reload()
+    tab.click("Workings")
+  }
+}
+
+test "a press only adds crosses, on searched rows too, and each is restored from its row" {
+  set_time_limit(120s)
+  tab = open_tab("/")
+  set_up_in_order(tab)
+  tab.click("Search the tap")
+  tab.click("Cross out the record")
+  for count in ["3", "No"] {
+    expect press(tab, note) == "{count} rows newly crossed out by the note."
+    expect crossed_on(tab) == "cup record tap chair"
+    expect tab.texts(css("[data-row=tap] .look")) == ["Searched in vain"]
+  }
+
+  tab.click("Restore the chair")
+  expect press(tab, note) == "1 row newly crossed out by the note." and time_on(tab) == "8:05"
+  for clue in [timer, tape, diary] { tab.click(clue) }
+  expect tab.has_text(css(".caption"), "Restore something")
+  tab.click("Restore the record")
+  tab.click("Search the record")
+  expect tab.texts(css("h2")) == ["The keys were here."]
+}
+
+test "a row that joins later isn't crossed out until the clue is pressed again" {
+  set_time_limit(120s)
+  tab = open_tab("/")
+  say(tab, "coat", "I went through the pockets")
+  say(tab, "post", "I tore open a letter")
+  tab.click("Pull open the kitchen door")
+  for thing in ["tap", "cup", "chair"] { say(tab, thing, "That wasn’t me") }
+  tab.click("Pull open the kitchen drawer")
+  tab.click("Workings")
+  expect tab.texts(css(".pinned button")) == [timer]
+  expect press(tab, timer) == "3 rows newly crossed out by the egg timer."
+  tab.click("Pull open the front room door")
+  say(tab, "fern", "I walked into the fern")
+  tab.click("Workings")
+  expect crossed_on(tab) == "coat post tap"
+  expect press(tab, timer) == "1 row newly crossed out by the egg timer."
+  expect crossed_on(tab) == "coat post tap fern"
+}
+
+test "on another night, the clues are pressed by keyboard alone" {
+  set_time_limit(120s)
+  tab = open_tab("/?night=417")
+  late = "stairs cat mirror bath book window"
+  for thing in "coat post fire cup chair record fern tap {late}".split(' ') {
+    say(tab, thing, "That wasn’t me")
+    open_what_is_solid(tab)
+  }
+
+  tab.press_in("The keys", "right")
+  while not tab.is_focused("They’re still jingling after the cup.") { tab.press("tab") }
+  for (keys, report, crossed) in [
+    ("enter", "4 rows newly crossed out, from the cup up.", ""),
+    ("tab tab space", "6 rows newly crossed out, from the stairs down.", " {late}"),
+    ("shift+tab enter", "2 rows newly crossed out by the note.", " record fern {late}"),
+    (
+      "shift+tab shift+tab space",
+      "1 row newly crossed out by the egg timer.",
+      " chair record fern {late}",
+    ),
+  ] {
+    for key in keys.split(' ') { tab.press(key) }
+    expect report_on(tab) == report and crossed_on(tab) == "coat post fire cup{crossed}"
+  }
+}
+
+test "pressing the clues leaves the retracing alone, and beginning again leaves none to press" {
+  set_time_limit(120s)
+  tab = open_tab("/")
+  set_up_in_order(tab)
+  tab.click("Search the record")
+  retrace(tab, ["cup"])
+  tab.click("Workings")
+  before = tab.texts(css(".caption, .strip"))
+  for clue in [timer, tape, note, diary] { tab.click(clue) }
+  expect tab.count(css(".crossed-out")) == 13 and tab.texts(css(".caption, .strip")) == before
+  retrace(tab, ["record"])
+  expect tab.is_visible("They played a record out loud. And then?")
+  finish(tab, "8:00, early.")
+  tab.click("Begin again")
+  tab.click("Forget it")
+  tab.click("Workings")
+  expect tab.count(css(".entry, .pinned button")) == 0
+}
+
+test "a press keeps your place, with the clues and its report in sight" {
+  set_time_limit(120s)
+  tab = open_tab("/")
+  tab.resize(each(1280, 390), 800)
+  tab.set_reduced_motion(true)
+  set_up_in_order(tab)
+
+  // With the record crossed out, the last press changes the caption, above the rows on a phone.
+  tab.click("Cross out the record")
+  last_row = css("[data-row=window]")
+  tab.scroll_by(css("[data-row=coat]"), 0.0, 2000.0)
+  place = tab.bounding_box(last_row).y
+  expect press(tab, diary) == "7 rows newly crossed out, from the fire down."
+  for target in [last_row, css(".outcome"), timer, tape, note, diary] {
+    expect_in_sight(tab, target, 800)
+  }
+
+  expect not tab.bounding_box(last_row).overlaps(tab.bounding_box(css(".pinned")))
+  for part in ["html", ".leaf", ".workings"] { expect not tab.overflows_horizontally(css(part)) }
+
+  for clue in [diary, timer, tape, note] {
+    tab.press_in(clue, "enter")
+    expect (tab.bounding_box(last_row).y - place).abs() < 1.0 and tab.is_focused(clue)
+  }
+}
+
+test "with the rows in a wrong order, a press goes by them, and gives nothing away" {
+  set_time_limit(120s)
+  tab = open_tab("/")
+  set_up(tab)
+  open_what_is_solid(tab)
+  tab.click("Workings")
+  expect press(tab, diary) == "12 rows newly crossed out, from the fire down."
+  expect crossed_on(tab) == "fire record cup fern tap chair {upstairs}"
+  tab.click("Restore the record")
+  tab.click("Search the record")
+  finish(tab, "8:00, early.")
+  say(tab, "coat", "Take it back")
+  tab.click("Workings")
+  expect press(tab, tape) == "No rows newly crossed out: the coat has no row."
+}
+
+test "presses in two tabs add up" {
+  set_time_limit(120s)
+  tab = open_tab("/?night=1")
+  set_up_in_order(tab)
+  other = open_tab("/?night=1")
+  other.click("Workings")
+  tab.click(note)
+  expect press(other, timer) == "7 rows newly crossed out by the egg timer."
+  expect crossed_on(tab) == "coat post fern cup tap chair stairs cat mirror window"
+}
+
+test "“How to play” explains pressing a clue" {
+  tab = open_tab("/")
+  say(tab, "coat", "That wasn’t me")
+  tab.click("Your story")
+  tab.click("How to play")
+  for words in ["Press a clue", "every row above it", "every row below it", "never restores"] {
+    expect tab.has_text(css("details"), words)
+  }
+}
