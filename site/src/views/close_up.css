@@ -1,5 +1,23 @@
 .blinker { fill: var(--paper); opacity: 0.62 }
 
+/* The search has a column of its own. The height is the same without it, so the choices hold still. */
+.glance {
+  --heading: 2.3rem;
+  display: grid;
+  flex: 0 1 calc(14.5rem + var(--heading));
+  grid-template: "detail search" minmax(0, 1fr) "heading heading" var(--heading) / minmax(0, 1fr) auto;
+  min-height: calc(6rem + var(--heading));
+}
+
+.glance :global(.detail) { grid-area: detail; height: auto; min-height: 0 }
+.glance header { grid-area: heading; align-self: end }
+.look-here { grid-area: search; display: grid; align-content: center; gap: 0.5rem; width: 7.25rem; margin-left: 0.6rem }
+.look-here .press { padding: 0.2rem 0.3rem; letter-spacing: 0.04em; white-space: normal }
+.look-here .price { text-align: center }
+
+/* If it were any narrower for its height, it would crop off a thing that stands by a wall. */
+.glance:has(.look-here) :global(.detail) { align-self: center; width: 100%; max-height: 100%; aspect-ratio: 5 / 3 }
+
 header,
 footer { display: flex; align-items: baseline; justify-content: space-between; gap: 1rem }
 
@@ -32,8 +50,6 @@ footer { display: flex; align-items: baseline; justify-content: space-between; g
 
 .verdict { flex: none; min-height: 2.7em }
 .remembered { color: var(--pink-text); font-style: italic }
-.look-here { position: absolute; top: 1.2rem; right: 1.2rem; display: grid }
-.look-here .price { padding: 0.3rem 0.4rem 0.15rem; background: var(--paper); text-align: center }
 .earlier { margin-left: auto }
 
 /* Your minutes are repeated here only where the strip may have scrolled away. */
@@ -41,9 +57,10 @@ footer { display: flex; align-items: baseline; justify-content: space-between; g
 
 @media (max-width: 56rem) {
   .tally { display: block }
+  .glance { flex: none; height: calc(min(48vw, 16rem) + var(--heading)) }
 
-  /* It goes at the foot of the detail, whose top may be under the house. */
-  .look-here { top: calc(min(48vw, 16rem) - 3.5rem) }
+  /* It goes by the foot of the detail, whose top may be under the house. */
+  .look-here { align-self: end }
 }
 
 @media (pointer: coarse) {

@@ -9,11 +9,14 @@ import ../state
 import ./detail { Detail }
 
 pub view CloseUp(thing: Thing) {
-  <Detail crop={close_up_of(thing)}><Blinkers area={thing_area(thing)}/></Detail>
-  <header id="examined">
-    <h2>"The {thing.name}"</h2>
-    <span class="label cost">{thing.minutes.with_noun("minute", "minutes")}</span>
-  </header>
+  <div class="glance">
+    <Detail crop={close_up_of(thing)}><Blinkers area={thing_area(thing)}/></Detail>
+    <header id="examined">
+      <h2>"The {thing.name}"</h2>
+      <span class="label cost">{thing.minutes.with_noun("minute", "minutes")}</span>
+    </header>
+    <LookHere thing={thing}/>
+  </div>
   <p class="evidence">
     "{scene(thing)} {telling(state.night.act(thing)).evidence} "
     <b>{mark_sentence(state.night, thing)}</b>
@@ -36,6 +39,9 @@ pub view CloseUp(thing: Thing) {
     </button>
     <Reorder thing={thing}/>
   </footer>
+}
+
+view LookHere(thing: Thing) {
   if state.game.can_search(thing) {
     <div class="look-here">
       <button class="press" on.click={state.search(thing)}>"Look for the keys here"</button>

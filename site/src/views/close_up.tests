@@ -83,3 +83,32 @@ test "on a phone, looking at a thing brings its evidence, its choices and your m
     expect_in_sight(tab, css(".tally span", text: "22 of 22 minutes"), 800)
   }
 }
+
+test "the search and its price are in sight, and never cover the close-up's picture" {
+  set_time_limit(120s)
+  tab = open_tab("/")
+  tab.set_reduced_motion(true)
+  set_up(tab)
+  for (width, height) in [(1280, 800), (390, 800), (1366, 650), (768, 1024), (1920, 1080)] {
+    tab.resize(width, height)
+    for thing in ["chair", "tap", "fern"] {
+      tab.click("Look at the {thing}")
+      for part in ["Look for the keys here", css(".look-here .price")] {
+        expect_in_sight(tab, part, height)
+        expect not tab.bounding_box(part).overlaps(tab.bounding_box(css(".detail")))
+      }
+    }
+  }
+}
+
+test "the choices hold still when the search comes and goes" {
+  set_time_limit(120s)
+  tab = open_tab("/")
+  tab.resize(1280, 800)
+  set_up(tab)
+  before = tab.bounding_box(css(".choices")).y
+  expect tab.is_visible("Look for the keys here")
+  tab.click("Take it back")
+  expect not tab.is_visible("Look for the keys here")
+  expect (tab.bounding_box(css(".choices")).y - before).abs() < 1.0
+}
