@@ -130,5 +130,5 @@ pub fn examine(thing: Thing) {
   @leaf = :close_up
 
   // Where there's no room for all of these, the later ones win.
-  for id in ["leaves", "verdict", "examined"] { Window.scroll_into_view(id) }
+  for id in ["caption", "leaves", "verdict", "examined"] { Window.scroll_into_view(id) }
 }

@@ -14,5 +14,7 @@ small { display: block; color: var(--yellow-text); font-size: 0.95rem; line-heig
 .press { align-self: center }
 
 @media (max-width: 36rem) {
+  /* There's room for four lines, so that a new caption doesn't shift the choices below it. */
+  .caption { min-height: 4.9rem }
   .press { max-width: 8.5rem; padding: 0.2rem 0.5rem; white-space: normal }
 }

@@ -3,7 +3,7 @@ import ../prose/prompts { prompt }
 import ../state
 
 pub view Caption() {
-  <div class="caption" tabindex="-1">
+  <div id="caption" class="caption" tabindex="-1">
     <div>
       <p role="status">{prompt(state.game)}</p>
       if state.phase == :retracing {

@@ -71,3 +71,21 @@ footer { display: flex; align-items: baseline; justify-content: space-between; g
   .choices { grid-template-columns: 1fr 1fr }
   .choice { font-size: 1rem }
 }
+
+/* On a phone the picture shrinks and the choices pair up, to leave room for the caption. */
+@media (max-width: 36rem) {
+  :global(.leaf):has(.glance) { gap: 0.4rem }
+
+  .glance {
+    grid-template: "detail heading" auto "detail search" 1fr / 10rem minmax(0, 1fr);
+    column-gap: 0.6rem;
+    height: auto;
+    min-height: 6.1rem;
+  }
+
+  .glance header { flex-wrap: wrap; gap: 0 0.5rem }
+  .glance h2 { font-size: 1.25rem }
+  .look-here { gap: 0.2rem; width: auto; margin: 0 }
+  .choices { grid-template-columns: 1fr 1fr }
+  .choice { padding-inline: 0.5rem; font-size: 1rem }
+}

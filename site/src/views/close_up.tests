@@ -1,5 +1,7 @@
-import test_tabs { css, open_blank_tab, open_tab }
-import ../player { expect_in_sight, set_up, tell }
+import test_tabs { BrowserTab, css, open_blank_tab, open_tab }
+import ../player { expect_in_sight, open_what_is_solid, say, set_up, tell }
+import ../reader { varied_nights }
+import ../rules/mystery { Mystery }
 
 with test_tabs
 
@@ -64,7 +66,12 @@ test "the chair is in the middle of its close-up" {
   expect (chair.x + chair.width / 2.0 - (frame.x + frame.width / 2.0)).abs() < 8.0
 }
 
-test "on a phone, looking at a thing brings its evidence, its choices and your minutes into sight" {
+fn expect_caption_in_sight(tab: BrowserTab) {
+  (caption, house) = (tab.bounding_box(css(".caption")), tab.bounding_box(css(".frame")))
+  expect caption.y >= house.y + house.height and caption.y + caption.height <= 800.0
+}
+
+test "on a phone, a look brings the caption, evidence, choices and your minutes into sight" {
   set_time_limit(120s)
   tab = open_blank_tab()
   if each(false, true) { tab.add_touch_screen() }
@@ -80,22 +87,54 @@ test "on a phone, looking at a thing brings its evidence, its choices and your m
     tab.click("Look at the {thing}")
     expect tab.count(css(".choice")) == 4
     for part in [".evidence", ".choices", ".look-here"] { expect_in_sight(tab, css(part), 800) }
+    expect_caption_in_sight(tab)
     expect_in_sight(tab, css(".tally span", text: "22 of 22 minutes"), 800)
   }
 }
 
+fn look_on_a_phone(tab: BrowserTab, thing: Thing) {
+  tab.click("Look at the {thing.name}")
+  expect_caption_in_sight(tab)
+  for part in [".evidence", ".tally", ".choices", ".verdict"] {
+    expect_in_sight(tab, css(part), 800)
+  }
+}
+
+test "on a phone, that holds for all 42 acts, and under the longer caption of the retracing" {
+  set_time_limit(240s)
+  seed = each(varied_nights)
+  tab = open_blank_tab()
+  tab.add_touch_screen()
+  tab.resize(390, 800)
+  tab.set_reduced_motion(true)
+  tab.visit("/?night={seed}")
+  for thing in Thing.all {
+    look_on_a_phone(tab, thing)
+    before = tab.bounding_box(css(".choices")).y
+    tab.click("That wasn’t me")
+    expect (tab.bounding_box(css(".choices")).y - before).abs() < 1.0
+    open_what_is_solid(tab)
+  }
+
+  say(tab, Mystery(seed).hiding_place.name, "Look for the keys here")
+  expect tab.has_text(css(".caption"), "The yellow trail")
+  for thing in Thing.all { look_on_a_phone(tab, thing) }
+}
+
 test "the search and its price are in sight, and never cover the close-up's picture" {
-  set_time_limit(120s)
+  set_time_limit(480s)
   tab = open_tab("/")
   tab.set_reduced_motion(true)
   set_up(tab)
   for (width, height) in [(1280, 800), (390, 800), (1366, 650), (768, 1024), (1920, 1080)] {
     tab.resize(width, height)
-    for thing in ["chair", "tap", "fern"] {
+    for thing in ["chair", "tap", "fern", "window"] {
       tab.click("Look at the {thing}")
       for part in ["Look for the keys here", css(".look-here .price")] {
         expect_in_sight(tab, part, height)
-        expect not tab.bounding_box(part).overlaps(tab.bounding_box(css(".detail")))
+        for covered in [".detail", ".cost"] {
+          expect not tab.bounding_box(part).overlaps(tab.bounding_box(css(covered)))
+        }
       }
     }
   }

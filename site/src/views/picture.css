@@ -92,5 +92,6 @@ svg { display: block; width: 100%; overflow: visible }
   .frame { position: sticky; top: -10vw; z-index: 2 }
 
   /* What stays of the picture is 52vw high. The focus has to stop short of it, and of the clock. */
+  .frame + :global(*) { scroll-margin-top: 53vw }
   .frame ~ :global(* *) { scroll-margin-top: calc(54vw + var(--clock-height)) }
 }
