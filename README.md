@@ -126,6 +126,10 @@ The rules are in site/src/rules, which has no vars or views. `stet prove` proves
 - **The workings have one row for each thing that's told or disowned,** and yours are in your story's
   order. Each move does to the rows and crosses just what's said above, so they depend only on what
   you've said, opened and pencilled, and never on the true order or the keys' place.
+- **Pressing a clue only adds crosses,** once each, on just the rows that it rules out, and only if
+  its drawer is open. Which rows those are depends on the workings and that clue alone, so it gives
+  nothing away. The egg timer and the note never cross out the keys' place, and nor do the other two
+  if your rows are in the true order. Saving the crosses and saying how many are only tested.
 - **Pencilling changes the workings and nothing else.** A place can be searched exactly when the
   search is on, and it's neither searched nor crossed out.
 - **The clock** starts at 8:00, never goes back, and stops at noon. It moves by 5 for an empty
@@ -158,8 +162,10 @@ and the views hand the rules the right seed and moves. These are only tested.
   one, and show only the open drawers' clues. That they look the same is checked by eye.
 - **That the page gives the time, the prices and when you leave,** and that the caption suggests
   restoring just when it should.
-- **That the clues stay in sight of the rows,** and that at 390 by 800 a close-up's evidence and
-  choices are in sight with your minutes.
+- **That the clues stay in sight of the rows,** and that pressing one, by pointer or keyboard, keeps
+  your place. Its count is in a status line, but no real screen reader has been tried.
+- **That the search never covers a close-up's picture,** and that at 390 by 800 the caption, the
+  evidence and the choices are in sight with your minutes. In a shorter window the caption gives way.
 - **That damage to one night's moves never changes another night, or the endings found,** even if
   the save is no longer JSON. That leaves out damage that spells the start of another night's entry,
   such as `]],[6,[`, which can't be told from a real one.
@@ -175,7 +181,7 @@ careful reading, which is written out by hand in site/src/reader.tests.
 
 | In site/src | |
 |-|-|
-| rules/ | The night, the clues, the account, the workings, the clock, the moves and the save |
+| rules/ | The night, the clues, the account, the workings, ruling out, the clock, the moves and the save |
 | prose/ | The evidence, memories, captions and endings |
 | art/ | The drawings, and where they go. site/inks.css gives them their color |
 | views/ | The page |
