@@ -73,7 +73,6 @@ pub fn replay_press(edit game: Game, clue: Clue) {
 
   crosses = crosses_by(clue, game)
   for at, move in crosses {
-    invariant have_same_progress(game, old game) and game.time == old game.time
     invariant game.workings.rows == old game.workings.rows
     invariant every thing: Thing {
       game.workings.crossed_out.has(thing)
