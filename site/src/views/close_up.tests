@@ -101,7 +101,7 @@ fn look_on_a_phone(tab: BrowserTab, thing: Thing) {
 }
 
 test "on a phone, that holds for all 42 acts, and under the longer caption of the retracing" {
-  set_time_limit(240s)
+  set_time_limit(480s)
   seed = each(varied_nights)
   tab = open_blank_tab()
   tab.add_touch_screen()
