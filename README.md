@@ -91,31 +91,33 @@ charged as wrong guesses.
 
 ## The rules, and what's proved
 
-The rules are in site/src/rules, which has no vars or views. `stet prove` proves these of it.
+The rules are in site/src/rules, apart from the page that shows them. `stet prove` proves these.
 
-- **One true night.** It's made from the seed alone, and has each thing in it once. A game is that
-  night with your moves played in turn, and no list of moves changes the night or makes it panic.
+- **One true night.** It's made from the night's number alone, and has each thing in it once. A game
+  is that night with your moves played in turn. No moves can change the night, or crash the rules.
 - **The clues suffice.** The four drawers' facts are all true of the keys' place, and together rule
   out every other. By the time that you may search, all four will open. Going from mark to mark
   gives the true order, and no other.
-- **You're never stuck.** From any muddle, there are moves that end with the keys, and any complete
-  account leads to them as it stands, however late it is and whatever is crossed out. If the rooms
-  that you can reach are settled and there are others, a door can be opened.
+- **You're never stuck.** From any muddle you can still get the keys, if only by disowning everything.
+  Your account is complete once every thing is in register or disowned. Then you can get them without
+  changing it, however late it is, though you may have to restore their place. If the rooms that you
+  can reach are settled and there are others, a door can be opened.
 - **The truth is accepted.** Whatever you disown, a true account of the rest is complete if it fits
-  your minutes, and no account that runs over them is. A complete one shares out all 33 minutes.
+  your minutes. One that runs over them is never complete. A complete one shares out all 33 minutes.
 - **The inks don't lie.** A recollection is in register exactly when it's what was done, it's over
-  by midnight, and everything before it has been told earlier or disowned. It's judged the wrong way
-  exactly when it isn't what was done. A true one is blamed on its mark, or on a gap, exactly when
-  that's what has been skipped.
-- **A door or a drawer opens just while it's solid,** which is when its own room is settled, or for
-  the stair gate, the kitchen and the front room. Nothing is said or opened in a shut room.
+  by midnight, and everything before it has been told earlier or disowned. It's judged wrong exactly
+  when it isn't what was done. A true one that's told too early is blamed on its mark if you've
+  skipped the thing that marked it, and otherwise on something missing from earlier.
+- **A door or a drawer can be opened just while it's solid,** which is when the room that you open it
+  from is settled. The stair gate waits for the kitchen and the front room instead. Nothing is said or
+  opened in a shut room.
 - **Disowning an act takes its minutes out of your story,** and gives them to the other figure, once.
 - **A move leaves the rest of your account alone.** Your other recollections and denials stay as
   they were, in their order.
 - **Retracing and asking start over just when your denials change,** even if you then change them
   back. Nothing else that you do to your story undoes a retraced step, or your asking. While the
-  account is incomplete you can't search, follow or ask, and there's no ending. Once it's complete
-  again, you're where you were.
+  account is incomplete you can't search, retrace or ask, and there's no ending. If you complete it
+  again without touching your denials, you're where you were.
 - **The other figure does only what you've disowned,** and all of that, once each. If they have the
   keys, you get them only by retracing every step in the night's order and asking, and then they
   never refuse. Their trail begins with the steps that you've retraced, and the rest is in the order
@@ -124,26 +126,28 @@ The rules are in site/src/rules, which has no vars or views. `stet prove` proves
 - **The ending fits the morning:** who had the keys, who has more minutes, whether you kept none,
   and, if the keys and most of the night were yours, whether you used all your minutes.
 - **The workings have one row for each thing that's told or disowned,** and yours are in your story's
-  order. Each move does to the rows and crosses just what's said above, so they depend only on what
-  you've said, opened and pencilled, and never on the true order or the keys' place.
-- **Pressing a clue only adds crosses,** once each, on just the rows that it rules out, and only if
-  its drawer is open. Which rows those are depends on the workings and that clue alone, so it gives
-  nothing away. The egg timer and the note never cross out the keys' place, and nor do the other two
-  if your rows are in the true order. Saving the crosses and saying how many are only tested.
-- **Pencilling changes the workings and nothing else.** A place can be searched exactly when the
-  search is on, and it's neither searched nor crossed out.
+  order. Rows and crosses change just as "The workings" says above, so they give away neither the
+  true order nor the keys' place.
+- **Pressing a clue only adds crosses,** on just the rows that it rules out, and only if its drawer
+  is open. It goes by your rows and that clue alone, so it gives nothing away. The egg timer and the
+  note never cross out the keys' place. The cassette and the diary can, but only if your rows aren't
+  in the true order. Saving the crosses and saying how many are only tested.
+- **Moving, crossing out or restoring a row changes nothing outside the workings.** A place can be
+  searched exactly when the search is on, and it's neither searched nor crossed out.
 - **The clock** starts at 8:00, never goes back, and stops at noon. It moves by 5 for an empty
   search, by 1 for a wrong guess, and for nothing else. It alone decides whether you're early, just
-  in time or late. Neither it nor the workings has any say in the ending.
-- **Recording a move** adds it to the end of its night's list, and leaves the other nights alone.
-- **Once a damaged save has been cut into pieces,** each night gets just the readable moves of its
-  own entry, in order, and the endings found are just the readable ones. The cutting is only tested.
+  in time or late. Neither it nor the workings changes which ending you get.
+- **A move is added to the end of its own night's moves,** and leaves the other nights alone.
+- **A damaged save keeps what can be read.** Only the last step of that is proved: given the save's
+  pieces, each night gets just its own readable moves, in order, and you keep just the readable
+  endings. Noticing the damage and finding the pieces are only tested, and some damage goes
+  unnoticed (see REVIEWS.md).
 
-Two things outside that folder are proved too. Choosing the caption never panics, and the page calls
-`forget` only after a dialog is confirmed. The second assumes Stet's experimental model of a page.
+Two things outside that folder are proved too. Choosing the caption never crashes, and the code that
+forgets a night runs only after you confirm. The second assumes Stet's experimental model of a page.
 
-The proofs stop at values. They don't say what a sentence means or what's drawn, or that state.stet
-and the views hand the rules the right seed and moves. These are only tested.
+The proofs don't say what a sentence means or what's drawn, that the page gives the rules the right
+night and moves, or that the browser keeps your save. These are only tested.
 
 - **That a night stays the same from one version to the next.** One checksum covers all 9,999, with
   their clues, as native code and as JavaScript. If it fails, mend the code and leave the checksum.
