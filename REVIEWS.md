@@ -60,3 +60,56 @@ All of it was on the built site, in Chromium. No screen reader or other browser 
 - Moving rows by keyboard, tap and drag, pressing a clue while a row is lifted, and the clock at noon.
 - A save cut short at every length, a repeated night, full storage, and a 2 MB save of 3,000 nights,
   which loaded in about a second. Odd addresses, and the site served from a folder.
+
+## 2027-01-08, at c20adb5
+
+A second review of the same code, which looked where the first didn't. No new bug was found. The bug
+above still happens.
+
+### For the owner to decide
+
+These go on from the six above.
+
+7. **Should a lifted block be put back when the night changes?** This is the nearest thing to a bug.
+   After the setup, go to night 2, and tell the post and then the coat, in any way. Press Space on the
+   post's handle on the strip, and use the browser's Back. The post is still lifted, now on night 1.
+   Space puts it before the coat there, and night 1's account is no longer complete. The block can be
+   seen to be lifted, and can be moved back.
+8. **Should "Pick up their trail" open a place where every choice costs a minute?** After the setup,
+   search the record, and press it. It opens the record, but their first step was the cup. So "They
+   played a record out loud", which is true, gets "Not yet", and you can no longer leave early. The
+   caption does ask which came first.
+9. **Should the clock stay in sight on a phone that's held sideways?** At 844 by 340, after the
+   setup, search the window from "Workings". Or search the record, look at it, and guess. The time is
+   charged while the clock is above the screen.
+10. **Should a look always show "Look for the keys here"?** After the setup, look at the window. At
+    720 by 780, which is half of a laptop's screen, the clock covers nearly all of the button, though
+    its price shows. At 900 by 610 and 844 by 340 it's scrolled out of sight.
+11. **Should "How to play" be there before the first move?** A blank night has only the opening. That
+    explains the inks, but not the workings or pressing a clue.
+12. **One wrong digit in a night's number gives its moves to another night.** Save moves on night 1,
+    and then on night 6. Change `[1,[` to `[6,[`: night 6 has night 1's moves and loses its own, and
+    the line is shown. Change it to `[7,[`: night 1 is blank and night 7 has its moves, with no line.
+    It's the gap of question 4, but it takes just one character.
+
+### What was tried
+
+All of it was on the built site, in Chromium. No screen reader, real phone or other browser was tried.
+
+- 60 nights other than night 1, solved from the page's words by a separate player. It chose its own
+  denials, kept totals such as 0, 16, 17 and all of its minutes, made some wrong guesses, and mostly
+  changed its account after the ending. All 117 endings, of all six kinds, had the right title,
+  minutes and leaving time. The clues always left one place, and a reload gave the same words and
+  drawings.
+- Back and Forward, Back while "Forget night" is asked, and coming back to a page that another tab
+  had played on meanwhile. A script that's slow to arrive.
+- Storage that's blocked, storage that's full and then freed, and a damaged save with no room to set
+  it aside. Each time the game played on, and nothing saved was lost. A save that's damaged twice
+  keeps both old texts.
+- Positions in a save that are negative or as large as 64 bits allow, and 20,000 nested brackets.
+  With 5,000 moves on one night, a move took at most 0.2 seconds.
+- 50 drags along the strip, by mouse and finger, and six slow ones, whose gap never flickered or
+  missed a place. Dragging between the strip and the workings, and leaving the workings with a row
+  lifted. Tapping each block and label on a phone, and holding Enter down on nine buttons.
+- From the search to the ending at 20 sizes, from 320 by 568 to 2560 by 1300, with tablets and
+  sideways phones. Nothing scrolled sideways. Dark mode, forced colors, and a 24-pixel default font.
