@@ -67,6 +67,11 @@ pub fn finish(tab: BrowserTab, leaving: Str) {
   expect tab.has_text(css(".setting-off"), "You leave at {leaving}")
 }
 
+pub fn begin_again(tab: BrowserTab) {
+  tab.click("Begin again")
+  tab.click("Forget it")
+}
+
 pub fn time_on(tab: BrowserTab) -> Text { tab.texts(css(".clock time"))[0] }
 
 // It's wholly inside the window and the part of the leaf that shows, and clear of the picture and

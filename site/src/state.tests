@@ -1,5 +1,5 @@
 import test_tabs { BrowserTab, css, open_blank_tab, open_tab }
-import ./player { lose_the_keys_to_them, retrace, say, tell }
+import ./player { begin_again, finish, lose_the_keys_to_them, retrace, say, tell }
 
 with test_tabs
 
@@ -257,4 +257,43 @@ test "beginning again with a damaged save forgets that night, and keeps what was
   expect tab.is_visible("0 of 22 minutes") and not tab.is_visible(damage_notice)
   tab.visit("/?night=6")
   expect tab.texts(css(".lane.theirs b")) == ["coat", "post"]
+}
+
+const with_movers = `{"latest":1,"mover":[[1,[{"disown":"coat"},{"disown":"post"}]],`
+  + `[6,[{"disown":"coat"}]]],"endings":["lodger"]}`
+
+test "a save whose moves are misspelled is set aside, and its endings still count" {
+  set_time_limit(120s)
+  tab = open_with_text(with_movers)
+  expect tab.is_visible(damage_notice) and tab.is_disabled("Begin again")
+  say(tab, "coat", "That wasn’t me")
+  expect not tab.is_visible(damage_notice)
+  expect tab.stored(:local, "you-came-in.unread") == with_movers
+  begin_again(tab)
+  lose_the_keys_to_them(tab)
+  finish(tab, "8:00, early.")
+  expect tab.is_visible("2 of 6 endings found")
+}
+
+test "a save that lacks a part, or has a strange one, keeps its nights and shows the line" {
+  set_time_limit(120s)
+  sound = with_movers.replace("mover", "moves")
+  text = each(
+    sound,
+    sound.replace("endings", "ending"),
+    sound.replace("latest", "lates"),
+    sound.replace(`,"endings":["lodger"]`, ""),
+    sound.replace(`["lodger"]`, `["lodger"],"x":1`),
+  )
+
+  tab = open_with_text(text)
+  for (seed, minutes) in [(1, "3 minutes"), (6, "1 minute")] {
+    tab.visit("/?night={seed}")
+    expect tab.texts(css(".totals .theirs span")) == ["Not you", minutes]
+    expect tab.is_visible(damage_notice) == (text != sound)
+  }
+
+  say(tab, "post", "That wasn’t me")
+  expect not tab.is_visible(damage_notice)
+  expect tab.stored(:local, "you-came-in.unread") == if text == sound { none } else { some(text) }
 }
