@@ -8,7 +8,7 @@ import ./rules/latch { Latch }
 import ./rules/mystery { Clue, Mystery }
 import ./rules/night { Seed, last_seed, seed_from }
 import ./rules/ruling_out { crosses_by }
-import ./rules/salvage { salvage }
+import ./rules/salvage { read_whole, salvage }
 import ./rules/shelf { Shelf }
 
 // The leaves of the notebook beside the picture.
@@ -23,7 +23,7 @@ pub var leaf = Leaf.story
 var picked = Thing.coat
 
 const save_key = "you-came-in"
-live saved = storage.slot(save_key, Shelf {})
+live saved = storage.slot(save_key, Shelf {}, from_text: read_whole)
 live saved_text = storage.slot<Text>(save_key, "", from_text: text => "{text}")
 live kept = @saved.found else salvage(@saved_text.value)
 

@@ -9,6 +9,9 @@ import ./shelf { Shelf }
 data Pieces { latest: Text, nights: List<Entry>, endings: List<Text> }
 data Entry { seed: Int, moves: List<Text> }
 
+// Returns none if the save is damaged.
+pub fn read_whole(text: Str) -> Shelf? { json.try_decode<Shelf>(text) }
+
 pub fn salvage(text: Str) -> Shelf { reassemble(cut_as_json(text) else cut_at_punctuation(text)) }
 
 fn reassemble(pieces: Pieces) -> Shelf {

@@ -92,3 +92,48 @@ test "a field that can't be read takes its default, and a repeated night is skip
     == Shelf { latest: 6, endings: [:lodger] }
   expect salvage(text.replace("[7,[]]", `[7,[]],[1,["ask"]]`)) == shelf
 }
+
+test "whatever is passed as sound has lost nothing, and has had nothing made up" {
+  text = json.encode(three_nights([], others: every_kind))
+  junk = each("", `"`, "[", "]", `{`, "}", ",", ":", "1", "x", "null", `,"x":1`)
+  for at in 0..text.size {
+    for count in 0..=20 {
+      damaged = text[..at] + junk + text[min(at + count, text.size)..]
+      if read_whole(damaged) is some(shelf) { expect json.encode(shelf) == damaged }
+    }
+  }
+}
+
+type Fate = intact | missing | misspelled | null
+
+fn part<T: Json>(name: Str, value: T, fate: Fate) -> List<Text> {
+  match fate {
+    :intact => ["\"{name}\":{json.encode(value)}"]
+    :missing => []
+    :misspelled => ["\"{name[1..]}\":{json.encode(value)}"]
+    :null => ["\"{name}\":null"]
+  }
+}
+
+test "a save is sound just when it has its three parts and no other, and intact parts are kept" (
+  shelf: Shelf,
+  is_reversed: Bool,
+) {
+  (latest, moves, endings) = (each(Fate.all), each(Fate.all), each(Fate.all))
+  has_stranger = each(false, true)
+  var parts = part("latest", shelf.latest, latest)
+    + part("moves", shelf.moves, moves)
+    + part("endings", shelf.endings, endings)
+    + part("x", 1, if has_stranger { :intact } else { :missing })
+  if is_reversed { parts.reverse() }
+  is_sound = [latest, moves, endings].all(fate => fate == :intact) and not has_stranger
+  compact = "\{{parts.join(",")}}"
+  for text in [compact, json.pretty(compact)] {
+    expect read_whole(text) == if is_sound { some(shelf) } else { none }
+    expect salvage(text) == Shelf {
+      latest: if latest == :intact { shelf.latest } else { 1 },
+      moves: if moves == :intact { shelf.moves } else { Map() },
+      endings: if endings == :intact { shelf.endings } else { [] },
+    }
+  }
+}
