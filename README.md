@@ -25,11 +25,6 @@ only been tried in Chromium. No person has played it yet.
 There are 9,999 nights and six endings. The address names the night, so you can send it to a friend.
 Your progress on each is kept in the browser.
 
-If a move, an ending or a night's entry in the save can't be read, it's skipped, and the rest is
-played. So is a second entry for the same night. If nothing can be read, you start blank. A line says
-so until your next move, or until you begin a night again. Then the old text is set aside, under
-"you-came-in.unread".
-
 A night fixes what was done, in what order, how long you were awake, and where the keys went. It
 doesn't fix who did what. That's up to you, and it decides the ending. A disowned act settles its
 part of a room just as a remembered one does, so denials alone can open every door and drawer. A door
@@ -88,6 +83,16 @@ Each night saves its own workings and clock. Only "Begin again" gives time back,
 night's workings too. A save from before there was a clock has the rows that its moves give, and is
 charged for its empty searches alone. If damage loses a retraced step, the steps after it aren't
 charged as wrong guesses.
+
+### A damaged save
+
+A save has three parts: "latest", "moves" and "endings". It's damaged if it lacks one, or holds
+anything that the page doesn't know or can't read. That part, night's entry, move or ending is
+skipped, and the rest is played. So is a second entry for the same night. The page never guesses what
+a misspelled part was. If nothing can be read, you start blank.
+
+A line says that something was left out, until your next move, or until you begin a night again. Then
+the old text is set aside, under "you-came-in.unread".
 
 ## The rules, and what's proved
 
@@ -170,6 +175,8 @@ night and moves, or that the browser keeps your save. These are only tested.
   your place. Its count is in a status line, but no real screen reader has been tried.
 - **That the search never covers a close-up's picture,** and that at 390 by 800 the caption, the
   evidence and the choices are in sight with your minutes. In a shorter window the caption gives way.
+- **That a save which is passed as sound has lost nothing.** That's checked each time one is read, by
+  writing it back. The tests damage every place in a save, and every choice of its parts.
 - **That damage to one night's moves never changes another night, or the endings found,** even if
   the save is no longer JSON. That leaves out damage that spells the start of another night's entry,
   such as `]],[6,[`, which can't be told from a real one.

@@ -1,5 +1,5 @@
-// Getting what can be had from a save that can't be read as a whole. It's cut into pieces, and each
-// is read or skipped by itself.
+// Noticing that a save is damaged, and getting what can be had from it. It's cut into pieces, and
+// each is read or skipped by itself.
 import json { Json, RawJson }
 import ./ending { Ending }
 import ./game { Move }
@@ -9,8 +9,13 @@ import ./shelf { Shelf }
 data Pieces { latest: Text, nights: List<Entry>, endings: List<Text> }
 data Entry { seed: Int, moves: List<Text> }
 
-// Returns none if the save is damaged.
-pub fn read_whole(text: Str) -> Shelf? { json.try_decode<Shelf>(text) }
+// Returns none if the save is damaged. Decoding alone would skip a name that it doesn't know, and
+// make up a part that's missing, so what was read also has to write back as the same JSON.
+pub fn read_whole(text: Str) -> Shelf? {
+  shelf = try json.try_decode<Shelf>(text)
+  written = json.encode(shelf)
+  if text == written or json.equals(text, written) { shelf } else { none }
+}
 
 pub fn salvage(text: Str) -> Shelf { reassemble(cut_as_json(text) else cut_at_punctuation(text)) }
 
