@@ -72,6 +72,8 @@ pub fn begin_again(tab: BrowserTab) {
   tab.click("Forget it")
 }
 
+pub fn row_of(thing: Str, part: Str = "") -> Text { css("li:has([data-row={thing}]) {part}") }
+
 pub fn time_on(tab: BrowserTab) -> Text { tab.texts(css(".clock time"))[0] }
 
 // It's wholly inside the window and the part of the leaf that shows, and clear of the picture and

@@ -1,6 +1,6 @@
 import test_tabs { BrowserTab, css, open_blank_tab, open_tab }
 import ../player {
-  expect_in_sight, finish, first_night, open_what_is_solid, retrace, say, set_up, time_on,
+  expect_in_sight, finish, first_night, open_what_is_solid, retrace, row_of, say, set_up, time_on,
 }
 
 with test_tabs
@@ -13,8 +13,6 @@ fn rows_on(tab: BrowserTab) -> Text {
   tab.click("Workings")
   tab.texts(css(".entry b")).join(" ")
 }
-
-fn row_of(thing: Str, part: Str = "") -> Text { css("li:has([data-row={thing}]) {part}") }
 
 fn carry(tab: BrowserTab, thing: Str, direction: Str, places: Int) {
   tab.press_in(row_of(thing, ".sortable-handle"), "space")
