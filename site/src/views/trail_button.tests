@@ -1,8 +1,13 @@
 // The button in the scene where the keys turn out to be theirs.
 import test_tabs { BrowserTab, css, open_tab }
 import ../player {
-  expect_in_sight, finish, open_what_is_solid, retrace, row_of, set_up, tell, time_on,
+  expect_in_sight, finish, moves_telling, open_after, open_what_is_solid, retrace, set_up, tell,
+  time_on,
 }
+import ../reader { varied_nights }
+import ../rules/game { Move }
+import ../rules/house { Thing }
+import ../rules/mystery { Mystery }
 
 with test_tabs
 
@@ -49,4 +54,47 @@ test "it's the same when their trail does begin where the keys were" {
   retrace(tab, denied)
   tab.click("Ask them for the keys")
   expect tab.texts(css("h2")) == ["Still Warm"] and time_on(tab) == "8:00"
+}
+
+// A button that chose a place for you would either give it away, or lead you to a wrong guess.
+test "from the search to the meeting, no button that leads on chooses a place for you" {
+  set_time_limit(120s)
+  seed = each(varied_nights)
+  mystery = Mystery(seed)
+  trail = mystery.night.order.map(thing => Move.follow(mystery.night.act(thing)))
+  onward = [Move.search(mystery.hiding_place)] + trail
+  moves = moves_telling(seed, Thing.all) + onward[..each(0, 1, 2, 14, 15)]
+  for leaf in ["Your story", "The keys", "Workings"] {
+    tab = open_after(seed, moves)
+    tab.click(leaf)
+    buttons = tab.texts(css(".press"))
+    tab.close()
+    for words in buttons {
+      fresh = open_after(seed, moves)
+      fresh.click(leaf)
+      fresh.click(words)
+      expect fresh.count(css(".choices, .thing[aria-pressed=true]")) == 0
+      expect time_on(fresh) == "8:00"
+      fresh.close()
+    }
+  }
+}
+
+test "it shows the topmost of their rows, whichever is their first step or the keys' place" {
+  set_time_limit(240s)
+  (width, height) = each((1280, 800), (1024, 620), (390, 800), (360, 640), (844, 340))
+  var offsets = List<F64>()
+  for theirs in [[Thing.cup, :record, :fire], [:record, :fire, :cup], [:fire, :cup, :record]] {
+    // The topmost is so far down that it has to be scrolled to.
+    lowered = theirs.map(thing => Move.move_row(thing, 13))
+    tab = open_after(1, moves_telling(1, [:cup, :record, :fire]) + lowered + [:search(:record)])
+    tab.resize(width, height)
+    tab.click("The keys")
+    tab.click(css(way_on))
+    expect_row_in_sight(tab, theirs[0].name, height)
+    offsets.push(tab.bounding_box(css("[data-row=coat]")).y)
+    tab.close()
+  }
+
+  expect offsets.all(offset => (offset - offsets[0]).abs() < 1.0)
 }
