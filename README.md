@@ -17,7 +17,9 @@ only been tried in Chromium. No person has played it yet.
   Once a room is settled, a door or a drawer turns solid. To change the order, drag along the strip.
 - **Or say "That wasn't me".** You get the minutes back, and someone in yellow gains a little ink.
 - **Find the keys** from what's in the four drawers, once the whole night is accounted for. If they
-  were put down in an act that you disowned, retrace the other figure's steps, and ask.
+  were put down in an act that you disowned, retrace the other figure's steps, and ask. Their trail
+  needn't begin where the keys were. "Work out their trail" opens the workings at the topmost of their
+  rows, as you've arranged them, so it gives nothing away.
 - **Work it out in "Workings".** Move their rows in among yours until the marks join up, and press
   each clue to cross out the places that it rules out.
 - **Leave by 8:05.** It's 8:00, and only wrong guesses take time.
@@ -167,6 +169,8 @@ night and moves, or that the browser keeps your save. These are only tested.
 - **That the yellow trail doesn't mislead.** During the retracing, the caption says that it's only in
   the order of your denials. Retraced steps have larger, outlined footprints, and are numbered from
   1 on the strip, for a screen reader too.
+- **That no button gives away their next step, or the keys' place.** None chooses a place for you, and
+  the scene reads the same whether or not their trail begins at the keys.
 - **That the workings' words give nothing away.** They read the same in the true order as in a wrong
   one, and show only the open drawers' clues. That they look the same is checked by eye.
 - **That the page gives the time, the prices and when you leave,** and that the caption suggests

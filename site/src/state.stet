@@ -125,6 +125,13 @@ fn show_scene() {
 
 pub fn turn_to(chosen: Leaf) { @leaf = chosen }
 
+// It goes by the rows as you've arranged them, since the night's order would give a step away.
+pub fn show_their_rows() {
+  @leaf = :workings
+  topmost = @game.workings.rows.first_where(thing => @account.disowned.has(thing))
+  if topmost is some(thing) { Window.scroll_into_view("row-{thing.name}") }
+}
+
 pub fn examine(thing: Thing) {
   @picked = thing
   @leaf = :close_up

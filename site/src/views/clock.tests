@@ -97,14 +97,12 @@ test "“How to play” explains the workings and the prices" {
   }
 }
 
-test "a double click on “Pick up their trail” isn't a guess, but one on a choice is two" {
+test "a double click on a choice is two guesses" {
   set_time_limit(120s)
   tab = open_tab("/")
   tab.resize(1280, 800)
   lose_the_keys_to_them(tab)
-  pressed = tab.bounding_box("Pick up their trail")
-  tab.double_click("Pick up their trail")
-  expect pressed.overlaps(tab.bounding_box(css(".choices"))) and time_on(tab) == "8:00"
+  tab.click("Look at the record")
   tab.double_click("They hunted for one song")
   expect time_on(tab) == "8:02"
 }

@@ -44,8 +44,7 @@ test "keys that were disowned have to be followed" {
   tab = open_tab("/")
   tell(tab, 14, denying: ["cup", "record", "fire"])
   tab.click("Search the record")
-  tab.click("Pick up their trail")
-  tab.click("They played a record out loud")
+  say(tab, "record", "They played a record out loud")
   expect tab.has_text(css(".verdict"), "they went somewhere else first")
   say(tab, "cup", "They made tea for two")
   expect tab.has_text(css(".verdict"), "that would have left it some other way")

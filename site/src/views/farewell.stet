@@ -16,10 +16,11 @@ pub view Gone() {
   <h2 id="scene">"The keys were here."</h2>
   <p class="report">{search_report(state.game, place)}</p>
   <p>
+    "Their trail needn’t begin where the keys were. "
     "Visit each thing in yellow, in the order that the marks give, and say what they did there. "
     "Or find the minutes, and admit that it was you at the {place.name}."
   </p>
-  <button class="press" on.click={state.examine(place)}>"Pick up their trail"</button>
+  <button class="press" on.click={state.show_their_rows()}>"Work out their trail"</button>
 }
 
 pub view Meeting() {

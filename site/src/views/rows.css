@@ -71,6 +71,9 @@
   line-height: 1.25;
 }
 
+/* A row that's scrolled to has the next one in sight, so that it doesn't look like the last. */
+.entry { scroll-margin-bottom: 3rem }
+
 .entry b { color: var(--overprint); font-size: 0.95rem }
 .entry p span { white-space: nowrap }
 .marks { font-style: italic }

@@ -72,6 +72,7 @@ view Row(thing: Thing) {
   verb = if is_crossed_out { "Restore" } else { "Cross out" }
 
   <div
+    id="row-{thing.name}"
     class="entry"
     class.theirs={is_theirs}
     class.crossed-out={is_crossed_out}

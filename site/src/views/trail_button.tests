@@ -11,7 +11,6 @@ import ../rules/mystery { Mystery }
 
 with test_tabs
 
-const way_on = ".leaf .press"
 const warning = "Their trail needn’t begin where the keys were."
 
 fn expect_row_in_sight(tab: BrowserTab, thing: Str, height: Int) {
@@ -28,16 +27,20 @@ test "one press or two opens the workings at a row of theirs, and changes nothin
   set_up(tab)
   open_what_is_solid(tab)
   tab.click("Search the record")
+  expect tab.has_text(css(".leaf"), warning)
   saved = tab.stored(:local, "you-came-in")
   for is_double in [false, true] {
     tab.click("The keys")
-    if is_double { tab.double_click(css(way_on)) } else { tab.click(css(way_on)) }
+    if is_double {
+      tab.double_click("Work out their trail")
+    } else {
+      tab.click("Work out their trail")
+    }
+
     expect_row_in_sight(tab, "fire", 800)
     expect tab.stored(:local, "you-came-in") == saved and time_on(tab) == "8:00"
   }
 
-  tab.click("The keys")
-  expect tab.texts(css(way_on)) == ["Work out their trail"] and tab.has_text(css(".leaf"), warning)
   finish(tab, "8:00, early.")
 }
 
@@ -63,38 +66,34 @@ test "from the search to the meeting, no button that leads on chooses a place fo
   mystery = Mystery(seed)
   trail = mystery.night.order.map(thing => Move.follow(mystery.night.act(thing)))
   onward = [Move.search(mystery.hiding_place)] + trail
-  moves = moves_telling(seed, Thing.all) + onward[..each(0, 1, 2, 14, 15)]
+  tab = open_after(seed, moves_telling(seed, Thing.all) + onward[..each(0, 1, 2, 14, 15)])
+  saved = tab.stored(:local, "you-came-in")
   for leaf in ["Your story", "The keys", "Workings"] {
-    tab = open_after(seed, moves)
     tab.click(leaf)
-    buttons = tab.texts(css(".press"))
-    tab.close()
-    for words in buttons {
-      fresh = open_after(seed, moves)
-      fresh.click(leaf)
-      fresh.click(words)
-      expect fresh.count(css(".choices, .thing[aria-pressed=true]")) == 0
-      expect time_on(fresh) == "8:00"
-      fresh.close()
+    for words in tab.texts(css(".press")) {
+      tab.click(words)
+      expect tab.count(css(".choices, .thing[aria-pressed=true]")) == 0 and time_on(tab) == "8:00"
+      tab.store(:local, "you-came-in", saved)
+      tab.click(leaf)
     }
   }
 }
 
-test "it shows the topmost of their rows, whichever is their first step or the keys' place" {
+test "it shows the topmost of their rows, wherever their first step and the keys' place are" {
   set_time_limit(240s)
   (width, height) = each((1280, 800), (1024, 620), (390, 800), (360, 640), (844, 340))
-  var offsets = List<F64>()
-  for theirs in [[Thing.cup, :record, :fire], [:record, :fire, :cup], [:fire, :cup, :record]] {
+  var shown_at = List<F64>()
+  for theirs in [[Thing.fire, :cup, :record], [:fire, :record, :cup]] {
     // The topmost is so far down that it has to be scrolled to.
     lowered = theirs.map(thing => Move.move_row(thing, 13))
-    tab = open_after(1, moves_telling(1, [:cup, :record, :fire]) + lowered + [:search(:record)])
+    tab = open_after(1, moves_telling(1, theirs) + lowered + [:search(:record)])
     tab.resize(width, height)
     tab.click("The keys")
-    tab.click(css(way_on))
-    expect_row_in_sight(tab, theirs[0].name, height)
-    offsets.push(tab.bounding_box(css("[data-row=coat]")).y)
+    tab.click("Work out their trail")
+    expect_row_in_sight(tab, "fire", height)
+    shown_at.push(tab.bounding_box(css("[data-row=fire]")).y)
     tab.close()
   }
 
-  expect offsets.all(offset => (offset - offsets[0]).abs() < 1.0)
+  expect shown_at[0] == shown_at[1]
 }
