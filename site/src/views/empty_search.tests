@@ -1,6 +1,10 @@
 // An empty search takes five minutes, so it must never seem to have done nothing.
 import test_tabs { BrowserTab, css, open_tab }
-import ../player { expect_in_sight, open_what_is_solid, row_of, say, set_up, time_on }
+import ../player {
+  expect_in_sight, moves_telling, open_after, open_what_is_solid, row_of, say, set_up, time_on,
+}
+import ../rules/game { Move }
+import ../rules/latch { Latch }
 
 with test_tabs
 
@@ -29,4 +33,61 @@ test "what it found is in sight, from a close-up, from the keys and from the wor
   tab.click("Workings")
   tab.click("Search the mirror")
   expect_searched_in_vain(tab, "mirror", height)
+}
+
+fn open_at_the_search(width: Int, height: Int, are_drawers_open: Bool = true) -> BrowserTab {
+  drawers = Latch.all.filter(latch => latch.holds is not none).map(latch => Move.open(latch))
+  moves = moves_telling(1, [:cup, :record, :fire])
+  tab = open_after(1, moves.filter(move => are_drawers_open or not drawers.has(move)))
+  tab.resize(width, height)
+  tab
+}
+
+test "that holds in any window, however far it has been scrolled from the button" {
+  set_time_limit(240s)
+  (width, height) = each(windows[..] + [(360, 640), (720, 780), (1024, 620)])
+  tab = open_at_the_search(width, height)
+  for (leaf, thing, scroll) in [
+    ("Close up", "coat", -2000.0), ("Close up", "mirror", 2000.0),
+    ("The keys", "tap", -2000.0), ("The keys", "stairs", 2000.0),
+    ("Workings", "window", -2000.0), ("Workings", "post", 2000.0),
+  ] {
+    tab.click(if leaf == "Close up" { "Look at the {thing}" } else { leaf })
+    button = if leaf == "Close up" { "Look for the keys here" } else { "Search the {thing}" }
+    tab.focus(button)
+    tab.scroll_by(button, 0.0, scroll)
+    tab.press("enter")
+    if leaf == "Workings" {
+      expect_searched_in_vain(tab, thing, height)
+    } else {
+      expect_in_sight(tab, css(".report", showing: "Nothing."), height)
+    }
+  }
+
+  expect time_on(tab) == "8:30"
+}
+
+test "a row that's in sight doesn't move when it's searched, even just under the clues" {
+  set_time_limit(120s)
+  tab = open_at_the_search(each(390, 1280), 664, are_drawers_open: each(true, false))
+  tab.click("Workings")
+  tab.focus("Search the fern")
+  (row, clues) = (tab.bounding_box(row_of("fern")), tab.bounding_box(css(".pinned")))
+  tab.scroll_by(row_of("fern"), 0.0, row.y - (clues.y + clues.height) - 12.0)
+  before = tab.bounding_box(row_of("fern")).y
+  tab.press("enter")
+  expect_searched_in_vain(tab, "fern", 664)
+  expect tab.bounding_box(row_of("fern")).y == before
+}
+
+test "a double click searches once, though the result scrolls another place under the pointer" {
+  set_time_limit(120s)
+  (width, height) = each(windows)
+  tab = open_at_the_search(width, height)
+  tab.click("The keys")
+  tab.double_click("Search the coat")
+  expect time_on(tab) == "8:05"
+  tab.click("Look at the window")
+  tab.double_click("Look for the keys here")
+  expect time_on(tab) == "8:10"
 }
