@@ -53,7 +53,7 @@ rows. Their order is your guess at the whole night, and nothing says whether it'
   searched one undoes nothing. During the search, the caption suggests restoring a place just when
   every unsearched one is crossed out.
 - A row offers a search whenever one is allowed there. If that finds nothing, you stay in the
-  workings, and the row says so.
+  workings, and the row says so. It holds still, unless it was partly out of sight.
 
 ### Crossing out by a clue
 
@@ -76,7 +76,8 @@ isn't crossed out until you press again. A press never restores anything, and ta
 
 The clock starts at 8:00, and stops at noon. A search that finds neither the keys nor their gap takes
 5 minutes. Each wrong guess while retracing takes 1, even if it's repeated. Pressing a step that's
-already retraced is free, and so is everything else.
+already retraced is free, and so is everything else. Wherever you search from, what an empty search
+found is brought into sight.
 
 Every ending says when you leave: early (8:00), just in time (up to 8:05), or so many minutes late.
 The clock never changes which ending you get.
@@ -177,6 +178,7 @@ night and moves, or that the browser keeps your save. These are only tested.
   restoring just when it should.
 - **That the clues stay in sight of the rows,** and that pressing one, by pointer or keyboard, keeps
   your place. Its count is in a status line, but no real screen reader has been tried.
+- **That an empty search's result is in sight,** from all three leaves, in seven sizes of window.
 - **That the search never covers a close-up's picture,** and that at 390 by 800 the caption, the
   evidence and the choices are in sight with your minutes. In a shorter window the caption gives way.
 - **That a save which is passed as sound has lost nothing.** That's checked each time one is read, by

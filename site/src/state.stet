@@ -109,7 +109,10 @@ pub fn open(latch: Latch) {
 // The workings report an empty search themselves, so you keep your place in them.
 pub fn search(thing: Thing) {
   play(:search(thing))
-  if @phase != :searching { show_scene() } else if @leaf != :workings { @leaf = :clues }
+  if @phase != :searching { return show_scene() }
+  if @leaf == :workings { return }
+  @leaf = :clues
+  Window.scroll_into_view("search-report")
 }
 
 pub fn follow(act: Act) {

@@ -10,6 +10,8 @@ b { color: var(--overprint); font-size: 0.95rem; line-height: 1.2 }
 
 h3 { margin: 0.3rem 0 0; color: var(--pink-text) }
 
+.report { scroll-margin-bottom: 0.7rem }
+
 .places { display: grid; grid-template-columns: repeat(5, 1fr); gap: 0.25rem }
 
 .places button {

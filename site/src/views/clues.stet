@@ -31,7 +31,7 @@ view Search() {
   <div class="places">
     for thing in Thing.all { <Place thing={thing}/> }
   </div>
-  <p class="report" role="status">
+  <p id="search-report" class="report" role="status">
     if state.game.searched.last() is some(thing) { {search_report(state.game, thing)} }
   </p>
 }

@@ -1,5 +1,6 @@
 // The workings. Nothing here may depend on whether the player is right.
 import extra/sortable { Sortable }
+import page
 import ../prose/clues { crossing_report, meaning }
 import ../prose/hours { search_price }
 import ../prose/things { residue }
@@ -93,7 +94,7 @@ view Row(thing: Thing) {
     // This keeps the focus when its button goes.
     <div class="look" tabindex="-1">
       if state.game.can_search(thing) {
-        <button aria-label="Search the {thing.name}" on.click={state.search(thing)}>
+        <button aria-label="Search the {thing.name}" on.click={search(thing)}>
           "Search"
         </button>
       } else if state.game.was_searched_in_vain(thing) {
@@ -108,4 +109,18 @@ view Row(thing: Thing) {
       {verb}
     </button>
   </div>
+}
+
+// A row can be searched while it's half hidden. Any other holds still, so that you keep your place.
+fn search(thing: Thing) {
+  if not is_in_sight(thing) { Window.scroll_into_view("row-{thing.name}") }
+  state.search(thing)
+}
+
+fn is_in_sight(thing: Thing) -> Bool {
+  row = page.rect("#row-{thing.name}") else return false
+  clues = page.rect(".pinned") else return false
+  rows = page.rect(".workings") else return false
+  row.y >= max(rows.y, clues.y + clues.height)
+    and row.y + row.height <= min(rows.y + rows.height, F64(Window.size().1))
 }
