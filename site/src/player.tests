@@ -86,6 +86,10 @@ pub fn moves_telling(seed: Seed, denied: [Thing]) -> List<Move> {
 pub fn open_after(seed: Seed, moves: [Move]) -> BrowserTab {
   var shelf = Shelf {}
   for move in moves { shelf.record(seed, move, none) }
+  open_with_shelf(shelf)
+}
+
+pub fn open_with_shelf(shelf: Shelf) -> BrowserTab {
   tab = open_blank_tab()
   tab.store(:local, "you-came-in", json.encode(shelf))
   tab.visit("/")

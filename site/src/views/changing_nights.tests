@@ -1,6 +1,8 @@
 // Nothing that's begun on one night may change another.
-import test_tabs { BrowserTab, css, open_tab }
-import ../player { open_what_is_solid, say, set_up }
+import test_tabs { BrowserTab, css, open_tab, wait }
+import ../player { moves_telling, open_what_is_solid, open_with_shelf, set_up }
+import ../rules/house { Thing }
+import ../rules/shelf { Shelf }
 
 with test_tabs
 
@@ -37,5 +39,95 @@ test "a block that's lifted on night 2 is put back by Back, and reorders neither
     expect story_on(tab)[..2] == ["coat", "post"] and tab.is_visible("Go over the clues")
     tab.forward()
     expect story_on(tab) == ["post", "coat"]
+  }
+}
+
+// It's on night 2, with night 1 both behind it and ahead. The two have the same controls.
+fn open_between_nights() -> BrowserTab {
+  var shelf = Shelf {}
+  for seed in [2, 1] {
+    moves = moves_telling(seed, Thing.all.filter(thing => thing.room != :hall))
+    for move in moves.filter(move => move != :open(:kitchen_drawer)) {
+      shelf.record(seed, move, none)
+    }
+  }
+
+  tab = open_with_shelf(shelf)
+  tab.resize(1280, 800)
+  for night in ["2", "1"] {
+    tab.type("Night no.", night)
+    tab.click("Go")
+  }
+
+  tab.back()
+  tab
+}
+
+type Grip = keys | tap | mouse | finger
+
+test "whatever is lifted or dragged is put back, however the night changes" {
+  set_time_limit(240s)
+  (handle, other) =
+    each(("Move the post", "Move the coat"), ("Move the cup’s row", "Move the tap’s row"))
+  grip = each(Grip.all)
+  tab = open_between_nights()
+  saved = tab.stored(:local, "you-came-in")
+  for exit in ["Back", "Forward", "Another night"] {
+    tab.click("Workings")
+    match grip {
+      :keys => {
+        tab.press_in(handle, "space")
+        for key in ["left", "up"] { tab.press(key) }
+      }
+      :tap => tab.tap(handle)
+      :mouse => {
+        tab.point_at(handle, 5.0, 5.0)
+        tab.pointer_down()
+        tab.point_at(other, 2.0, 2.0)
+      }
+      :finger => {
+        tab.finger_down(handle, 5.0, 5.0)
+        wait(1s)
+        tab.finger_move(other, 2.0, 2.0)
+      }
+    }
+
+    expect tab.count(css(":popover-open")) == 1
+    match exit {
+      "Back" => tab.back()
+      "Forward" => tab.forward()
+      else => tab.press_in(exit, "enter")
+    }
+
+    expect tab.address() != "/?night=2" and tab.count(css(":popover-open")) == 0
+    match grip {
+      :keys | :tap => if exit != "Another night" { tab.press("space") }
+      :mouse => tab.pointer_up()
+      :finger => tab.finger_up()
+    }
+
+    if exit == "Back" { tab.forward() } else { tab.back() }
+    expect tab.address() == "/?night=2" and tab.count(css(":popover-open")) == 0
+    expect tab.stored(:local, "you-came-in") == saved
+  }
+}
+
+test "a button that's held down while the night changes isn't pressed on the other night" {
+  set_time_limit(240s)
+  tab = open_between_nights()
+  saved = tab.stored(:local, "you-came-in")
+  for (leaf, button) in [
+    ("Your story", "Open the kitchen drawer"),
+    ("Your story", "Pull open the kitchen drawer"),
+    ("Close up", "That wasn’t me"),
+    ("Workings", "Cross out the coat"),
+  ] {
+    tab.click(leaf)
+    tab.point_at(button, 5.0, 5.0)
+    tab.pointer_down()
+    tab.back()
+    tab.pointer_up()
+    expect tab.stored(:local, "you-came-in") == saved
+    tab.forward()
   }
 }
