@@ -25,7 +25,8 @@ only been tried in Chromium. No person has played it yet.
 - **Leave by 8:05.** It's 8:00, and only wrong guesses take time.
 
 There are 9,999 nights and six endings. The address names the night, so you can send it to a friend.
-Your progress on each is kept in the browser.
+Your progress on each is kept in the browser. Nothing that you begin on one night changes another:
+when the night changes, whatever is lifted or being dragged is put back.
 
 A night fixes what was done, in what order, how long you were awake, and where the keys went. It
 doesn't fix who did what. That's up to you, and it decides the ending. A disowned act settles its
@@ -178,6 +179,7 @@ night and moves, or that the browser keeps your save. These are only tested.
   restoring just when it should.
 - **That the clues stay in sight of the rows,** and that pressing one, by pointer or keyboard, keeps
   your place. Its count is in a status line, but no real screen reader has been tried.
+- **That nothing which is lifted, dragged or held down follows you into another night.**
 - **That an empty search's result is in sight,** from all three leaves, in seven sizes of window.
 - **That the search never covers a close-up's picture,** and that at 390 by 800 the caption, the
   evidence and the choices are in sight with your minutes. In a shorter window the caption gives way.

@@ -76,6 +76,7 @@ view ThingButton(thing: Thing) {
 
 view LatchButton(latch: Latch) {
   <Hotspot
+    key={state.seed}
     area={latch_area(latch)}
     class="latch"
     aria-label="Pull open the {latch.title}"

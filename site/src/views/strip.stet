@@ -41,6 +41,7 @@ view Ruler() {
 view YourLane() {
   <div class="lane yours">
     <Sortable
+      key={state.seed}
       class="story"
       items={state.account.story}
       id={act => act.thing}
