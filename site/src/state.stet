@@ -54,8 +54,9 @@ task name_the_night {
   router.replace("?night={@seed}")
 }
 
-// This also drops whatever was half done on a leaf, such as a lifted row. Outside the notebook, each
-// control that makes a move has the seed as its key, so that it can't finish one on another night.
+// This also drops whatever was half done on a leaf, such as a lifted row. Outside the notebook,
+// each control that makes a move has the seed as its key, so that it can't finish one on another
+// night.
 task open_each_night_at_its_story {
   restart on @seed
 

@@ -1,5 +1,5 @@
 import test_tabs { BrowserTab, css, open_blank_tab, open_tab }
-import ./player { begin_again, finish, lose_the_keys_to_them, retrace, say, tell }
+import ./player { begin_again, finish, first_night, lose_the_keys_to_them, retrace, say, tell }
 
 with test_tabs
 
@@ -296,4 +296,23 @@ test "a save that lacks a part, or has a strange one, keeps its nights and shows
   say(tab, "post", "That wasn’t me")
   expect not tab.is_visible(damage_notice)
   expect tab.stored(:local, "you-came-in.unread") == if text == sound { none } else { some(text) }
+}
+
+test "an ending that the save has lost counts while it's on show, and after beginning again" {
+  set_time_limit(120s)
+  tab = open_tab("/")
+  lose_the_keys_to_them(tab)
+  finish(tab, "8:00, early.")
+  text = tab.stored(:local, "you-came-in") else panic("nothing was saved")
+  tab.store(:local, "you-came-in", text.replace("handed_back", "handed_bck"))
+  tab.reload()
+  tab.click("The keys")
+  expect tab.is_visible(damage_notice) and tab.is_visible("1 of 6 endings found")
+  begin_again(tab)
+  everything = first_night.map(((thing, _)) => thing)
+  tell(tab, 14, denying: everything)
+  tab.click("Search the record")
+  retrace(tab, everything)
+  tab.click("Ask them for the keys")
+  expect tab.is_visible("2 of 6 endings found")
 }
