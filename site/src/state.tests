@@ -1,5 +1,8 @@
+import json
 import test_tabs { BrowserTab, css, open_blank_tab, open_tab }
-import ./player { begin_again, finish, first_night, lose_the_keys_to_them, retrace, say, tell }
+import ./player {
+  begin_again, finish, first_night, lose_the_keys_to_them, moves_telling, retrace, say, tell,
+}
 
 with test_tabs
 
@@ -315,4 +318,52 @@ test "an ending that the save has lost counts while it's on show, and after begi
   retrace(tab, everything)
   tab.click("Ask them for the keys")
   expect tab.is_visible("2 of 6 endings found")
+}
+
+type Afterward =
+  | take_back
+  | disown
+  | press_a_clue
+  | begin_again
+  | forget_after_back
+  | play_elsewhere
+
+test "however the save lost it, an ending that's been on show stays found, whatever you do next" {
+  set_time_limit(120s)
+  (endings, count) = each(
+    (`"endings":["own_hnds","visitor"]`, 2),
+    (`"ending":["own_hands","visitor"]`, 1),
+    (`"endings":["own_hands`, 1),
+    (`"endings":[]`, 1),
+    (`"endings":["visitor","visitor"]`, 2),
+  )
+
+  to_the_keys = moves_telling(1, [:cup, :fire, :bath]) + [:search(:record)]
+  tab = open_with_text(`{"latest":6,"moves":[[1,` + "{json.encode(to_the_keys)}]],{endings}}")
+  tab.type("Night no.", "1")
+  tab.click("Go")
+  tab.click("The keys")
+  expect tab.texts(css("h2")) == ["Where You Left Them"]
+  expect tab.is_visible("{count} of 6 endings found")
+  match each(Afterward.all) {
+    :take_back => say(tab, "window", "Take it back")
+    :disown => say(tab, "record", "That wasn’t me")
+    :press_a_clue => {
+      tab.click("Workings")
+      tab.click("They aren’t in the kitchen.")
+    }
+    :begin_again => begin_again(tab)
+    :forget_after_back => {
+      tab.click("Begin again")
+      tab.back()
+      tab.click("Forget it")
+    }
+    :play_elsewhere => {
+      tab.click("Lose them again")
+      say(tab, "coat", "That wasn’t me")
+    }
+  }
+
+  shelf = json.decode<Shelf>(tab.stored(:local, "you-came-in") else panic("nothing was saved"))
+  expect Set.of(shelf.endings).size == count and shelf.endings.has(:own_hands)
 }
