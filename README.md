@@ -98,6 +98,10 @@ a misspelled part was. If nothing can be read, you start blank.
 A line says that something was left out, until your next move, or until you begin a night again. Then
 the old text is set aside, under "you-came-in.unread".
 
+The ending that's on show always counts as found, even if the save has lost it. It's saved again with
+your next move on any night, or when you begin again. A lost ending isn't counted until you open a
+night that has it.
+
 ## The rules, and what's proved
 
 The rules are in site/src/rules, apart from the page that shows them. `stet prove` proves these.
@@ -185,6 +189,7 @@ night and moves, or that the browser keeps your save. These are only tested.
   evidence and the choices are in sight with your minutes. In a shorter window the caption gives way.
 - **That a save which is passed as sound has lost nothing.** That's checked each time one is read, by
   writing it back. The tests damage every place in a save, and every choice of its parts.
+- **That an ending which has been on show stays found,** however the save lost it.
 - **That damage to one night's moves never changes another night, or the endings found,** even if
   the save is no longer JSON. That leaves out damage that spells the start of another night's entry,
   such as `]],[6,[`, which can't be told from a real one.

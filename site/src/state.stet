@@ -1,7 +1,7 @@
 // What the page knows. It keeps only the moves, and works out the game from them.
 import router
 import storage
-import ./rules/ending { ending_of }
+import ./rules/ending { Ending, ending_of }
 import ./rules/game { Move, replay }
 import ./rules/house { Act, Thing, whole_night }
 import ./rules/latch { Latch }
@@ -33,7 +33,6 @@ pub live shows_damage = @saved.is_unreadable and not @saved.has_failed
 live linked_seed = seed_from(router.query("night") else "")
 pub live seed = @linked_seed else @kept.latest
 pub live moves = @kept.moves_on(@seed)
-pub live endings_seen = @kept.endings
 
 live mystery = Mystery(@seed)
 pub live night = @mystery.night
@@ -42,6 +41,21 @@ pub live account = @game.account
 pub live their_ink = F64(@account.their_minutes()) / F64(whole_night)
 pub live phase = @game.phase()
 pub live openable = Latch.all.filter(latch => @game.can_open(latch))
+
+// The save may have lost an ending that one of its nights still shows. That counts as found from
+// then on, and is saved again with the next change.
+live on_show = ending_of(@game)
+var endings_shown = Set<Ending>()
+
+pub live endings_seen = Ending.all.filter(ending => {
+  ending == @on_show or @endings_shown.has(ending) or @kept.endings.has(ending)
+})
+
+task note_each_ending {
+  restart on @on_show
+
+  if @on_show is some(ending) { @endings_shown.add(ending) }
+}
 
 // A door can shut on what was picked, when the night changes or is forgotten.
 pub live examined = if @game.can_enter(@picked.room) { @picked } else { Thing.coat }
@@ -68,7 +82,7 @@ pub fn visit(chosen: Seed) { router.push("?night={chosen}") }
 pub fn visit_another() { visit((@seed + Random.below(last_seed - 1)) % last_seed + 1) }
 
 pub fn forget(chosen: Seed) {
-  save_what_was_salvaged()
+  mend_the_save()
   @saved.change(shelf => shelf.forget(chosen))
   @leaf = :story
 }
@@ -77,29 +91,32 @@ pub fn play(move: Move) {
   after = @game.after(move)
   if after == @game { return }
   (played, reached) = (@seed, ending_of(after))
-  if reached is not none and reached != ending_of(@game) { show_scene() }
-  save_what_was_salvaged()
+  if reached is not none and reached != @on_show { show_scene() }
+  mend_the_save()
   @saved.change(shelf => shelf.record(played, move, reached))
 }
 
 // Returns how many rows it newly crosses out. They're saved in one change, so that the game is
 // replayed only once.
 pub fn cross_out_by(clue: Clue) -> Int {
-  (played, crosses, reached) = (@seed, crosses_by(clue, @game), ending_of(@game))
+  (played, crosses) = (@seed, crosses_by(clue, @game))
   if crosses.is_empty() { return 0 }
-  save_what_was_salvaged()
+  mend_the_save()
   @saved.change(shelf => {
-    for move in crosses { shelf.record(played, move, reached) }
+    for move in crosses { shelf.record(played, move, none) }
   })
 
   crosses.size
 }
 
-// Without this, a change to a damaged save would start from a blank one. The slot sets the old text
-// aside, under "you-came-in.unread".
-fn save_what_was_salvaged() {
+// Without this, a change to a damaged save would start from a blank one, or lose an ending for
+// good. The slot sets the old text aside, under "you-came-in.unread".
+fn mend_the_save() {
   @saved.read_again()  // This tab may not yet have heard of the damage, or that it's been mended.
   if @shows_damage { @saved.set(@kept) }
+  for lost in @endings_seen.filter(ending => not @kept.endings.has(ending)) {
+    @saved.change(shelf => shelf.add_ending(lost))
+  }
 }
 
 pub fn open(latch: Latch) {

@@ -320,13 +320,7 @@ test "an ending that the save has lost counts while it's on show, and after begi
   expect tab.is_visible("2 of 6 endings found")
 }
 
-type Afterward =
-  | take_back
-  | disown
-  | press_a_clue
-  | begin_again
-  | forget_after_back
-  | play_elsewhere
+type Afterward = take_back | disown | press_a_clue | begin_again | play_after_back | play_elsewhere
 
 test "however the save lost it, an ending that's been on show stays found, whatever you do next" {
   set_time_limit(120s)
@@ -353,10 +347,9 @@ test "however the save lost it, an ending that's been on show stays found, whate
       tab.click("They aren’t in the kitchen.")
     }
     :begin_again => begin_again(tab)
-    :forget_after_back => {
-      tab.click("Begin again")
+    :play_after_back => {
       tab.back()
-      tab.click("Forget it")
+      say(tab, "coat", "That wasn’t me")
     }
     :play_elsewhere => {
       tab.click("Lose them again")

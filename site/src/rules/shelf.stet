@@ -23,7 +23,16 @@ pub fn Shelf.record(edit self, seed: Seed, move: Move, reached: Ending?) {
 
   @latest = seed
   @moves.get_or_insert(seed, []).push(move)
-  if reached is some(ending) and not @endings.has(ending) { @endings.push(ending) }
+  if reached is some(ending) { @add_ending(ending) }
+}
+
+pub fn Shelf.add_ending(edit self, found: Ending) {
+  claim @latest == old @latest and identical(@moves, old @moves)
+  claim every ending: Ending {
+    @endings.has(ending) == ((old @endings).has(ending) or ending == found)
+  }
+
+  if not @endings.has(found) { @endings.push(found) }
 }
 
 pub fn Shelf.forget(edit self, seed: Seed) {

@@ -131,3 +131,14 @@ test "a button that's held down while the night changes isn't pressed on the oth
     tab.forward()
   }
 }
+
+test "Back withdraws the question of forgetting a night, and forgets neither" {
+  set_time_limit(120s)
+  tab = open_between_nights()
+  saved = tab.stored(:local, "you-came-in")
+  tab.click("Begin again")
+  expect tab.is_visible("Forget it")
+  tab.back()
+  expect tab.address() == "/?night=1" and not tab.is_visible("Forget it")
+  expect tab.stored(:local, "you-came-in") == saved
+}
