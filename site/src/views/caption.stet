@@ -14,13 +14,17 @@ pub view Caption() {
       }
     </div>
     if state.phase == :asking {
-      <button key={state.seed} class="press" on.click={state.play(:ask)}>"Ask them for the keys"</button>
+      <button key={state.seed} class="press" on.click={state.play(:ask)}>
+        "Ask them for the keys"
+      </button>
     } else if state.game.has_nowhere_to_search() {
       if state.leaf != :workings {
         <button class="press" on.click={state.turn_to(:workings)}>"Go over your workings"</button>
       }
     } else if state.phase is :remembering | :searching and state.openable.first() is some(latch) {
-      <button key={state.seed} class="press" on.click={state.open(latch)}>"Open the {latch.title}"</button>
+      <button key={state.seed} class="press" on.click={state.open(latch)}>
+        "Open the {latch.title}"
+      </button>
     } else if state.phase == :searching and state.leaf != :clues {
       <button class="press" on.click={state.turn_to(:clues)}>"Go over the clues"</button>
     }

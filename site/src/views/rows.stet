@@ -1,6 +1,6 @@
 // The workings. Nothing here may depend on whether the player is right.
-import extra/sortable { Sortable }
 import page
+import extra/sortable { Sortable }
 import ../prose/clues { crossing_report, meaning }
 import ../prose/hours { search_price }
 import ../prose/things { residue }
@@ -94,9 +94,7 @@ view Row(thing: Thing) {
     // This keeps the focus when its button goes.
     <div class="look" tabindex="-1">
       if state.game.can_search(thing) {
-        <button aria-label="Search the {thing.name}" on.click={search(thing)}>
-          "Search"
-        </button>
+        <button aria-label="Search the {thing.name}" on.click={search(thing)}>"Search"</button>
       } else if state.game.was_searched_in_vain(thing) {
         "Searched in vain"
       }
