@@ -24,6 +24,9 @@ only been tried in Chromium. No person has played it yet.
   each clue to cross out the places that it rules out.
 - **Leave by 8:05.** It's 8:00, and only wrong guesses take time.
 
+A blank night has only the opening. The page's own "How to play" comes with your first move, under
+"Your story".
+
 There are 9,999 nights and six endings. The address names the night, so you can send it to a friend.
 Your progress on each is kept in the browser. Nothing that you begin on one night changes another:
 when the night changes, whatever is lifted or being dragged is put back.
@@ -102,6 +105,15 @@ The ending that's on show always counts as found, even if the save has lost it. 
 your next move on any night, or when you begin again. A lost ending isn't counted until you open a
 night that has it.
 
+### Limits
+
+- In a short window, the caption, the clock or the search button may need a scroll.
+- A dragged row scrolls the rows only near the screen's edge.
+- A lost move can cost the moves that depended on it, such as all that was said behind a lost door.
+- A save that's damaged before its first night may lose them all. The line is shown.
+- Damage that leaves a well-formed save, such as a changed night's number, can't be noticed. Nor can
+  a false entry be told from a real one.
+
 ## The rules, and what's proved
 
 The rules are in site/src/rules, apart from the page that shows them. `stet prove` proves these.
@@ -153,8 +165,8 @@ The rules are in site/src/rules, apart from the page that shows them. `stet prov
 - **A move is added to the end of its own night's moves,** and leaves the other nights alone.
 - **A damaged save keeps what can be read.** Only the last step of that is proved: given the save's
   pieces, each night gets just its own readable moves, in order, and you keep just the readable
-  endings. Noticing the damage and finding the pieces are only tested, and some damage goes
-  unnoticed (see REVIEWS.md).
+  endings. Noticing the damage and finding the pieces are only tested, and some damage can't be
+  noticed (see "Limits").
 
 Two things outside that folder are proved too. Choosing the caption never crashes, and the code that
 forgets a night runs only after you confirm. The second assumes Stet's experimental model of a page.
@@ -188,7 +200,8 @@ night and moves, or that the browser keeps your save. These are only tested.
 - **That the search never covers a close-up's picture,** and that at 390 by 800 the caption, the
   evidence and the choices are in sight with your minutes. In a shorter window the caption gives way.
 - **That a save which is passed as sound has lost nothing.** That's checked each time one is read, by
-  writing it back. The tests damage every place in a save, and every choice of its parts.
+  writing it back. The tests damage every place in a save, and every choice of its parts, and check
+  that sound saves, old ones too, load with no line.
 - **That an ending which has been on show stays found,** however the save lost it.
 - **That damage to one night's moves never changes another night, or the endings found,** even if
   the save is no longer JSON. That leaves out damage that spells the start of another night's entry,

@@ -1,5 +1,8 @@
 # Reviews
 
+Nothing here is still open. The bug and questions 5, 7 and 8 have been fixed. The owner settled the
+others with no change, and README.md gives each as a rule or a limit.
+
 ## 2027-01-08, at d6c7226
 
 One bug, which needs a damaged save. None was found in the rules, or in play from a sound save.
