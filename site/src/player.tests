@@ -1,11 +1,5 @@
 // Steps for page tests. Most of them play the first night, which is written out here by hand.
-import json
-import test_tabs { BrowserTab, css, open_blank_tab }
-import ./rules/game { Move }
-import ./rules/house { Thing }
-import ./rules/latch { Latch }
-import ./rules/night { Night, Seed }
-import ./rules/shelf { Shelf }
+import test_tabs { BrowserTab, css }
 
 pub const first_night = [
   ("coat", "went through the pockets"),
@@ -71,29 +65,6 @@ pub fn finish(tab: BrowserTab, leaving: Str) {
   tab.click("Ask them for the keys")
   expect tab.texts(css("h2")) == ["Still Warm"]
   expect tab.has_text(css(".setting-off"), "You leave at {leaving}")
-}
-
-// The moves that tell any night truly, but for `denied`, and open whatever turns solid.
-pub fn moves_telling(seed: Seed, denied: [Thing]) -> List<Move> {
-  night = Night(seed)
-  night.order.flat_map(thing => {
-    said: Move = if denied.has(thing) { :disown(thing) } else { :recall(night.act(thing)) }
-    [said] + Latch.all.map(latch => Move.open(latch))
-  })
-}
-
-// This is quicker than playing the moves.
-pub fn open_after(seed: Seed, moves: [Move]) -> BrowserTab {
-  var shelf = Shelf {}
-  for move in moves { shelf.record(seed, move, none) }
-  open_with_shelf(shelf)
-}
-
-pub fn open_with_shelf(shelf: Shelf) -> BrowserTab {
-  tab = open_blank_tab()
-  tab.store(:local, "you-came-in", json.encode(shelf))
-  tab.visit("/")
-  tab
 }
 
 pub fn begin_again(tab: BrowserTab) {

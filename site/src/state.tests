@@ -1,8 +1,7 @@
 import json
 import test_tabs { BrowserTab, css, open_blank_tab, open_tab }
-import ./player {
-  begin_again, finish, first_night, lose_the_keys_to_them, moves_telling, retrace, say, tell,
-}
+import ./player { begin_again, finish, first_night, lose_the_keys_to_them, retrace, say, tell }
+import ./saves { moves_telling, open_with_save, replace_save, save_in, set_aside_in }
 
 with test_tabs
 
@@ -48,8 +47,7 @@ test "beginning again asks first, and shuts the doors in every tab" {
   tab.click("Begin again")
   tab.click("Cancel")
   expect tab.is_visible("8 of 22 minutes")
-  tab.click("Begin again")
-  tab.click("Forget it")
+  begin_again(tab)
   expect tab.is_visible("0 of 22 minutes") and tab.is_disabled("Begin again")
   expect other.texts(css("h2")) == ["The coat"]
 }
@@ -63,8 +61,7 @@ test "beginning again forgets that night, and keeps the others and the endings f
   tab.click("Lose them again")
   expect tab.value("Night no.") != "1"
   say(tab, "coat", "That wasn’t me")
-  tab.click("Begin again")
-  tab.click("Forget it")
+  begin_again(tab)
   tab.reload()
   expect tab.count(css(".lane.theirs b")) == 0
   tab.visit("/?night=1")
@@ -81,25 +78,22 @@ test "two tabs can play different nights at once" {
   expect other.texts(css(".lane.theirs b")) == ["post"] and other.is_visible("0 of 19 minutes")
 }
 
-test "the game can be played with a damaged save, or with no room to save" {
-  tab = open_blank_tab()
-  if each(true, false) {
-    tab.store(:local, "you-came-in", "not json")
-  } else {
-    tab.set_storage_full(true)
-  }
+test "the game can be played with a damaged save" {
+  tab = open_with_save("not json")
+  tell(tab, 3)
+  expect tab.is_visible("4 of 22 minutes")
+}
 
+test "the game can be played with no room to save" {
+  tab = open_blank_tab()
+  tab.set_storage_full(true)
   tab.visit("/")
   tell(tab, 3)
   expect tab.is_visible("4 of 22 minutes")
 }
 
-fn open_with_saved(saved_moves: [Str]) -> BrowserTab {
-  open_with_text(`{"latest":1,"moves":[[1,[` + saved_moves.join(",") + `]]],"endings":[]}`)
-}
-
 test "a morning that the first version saved is still read" {
-  tab = open_with_saved([
+  saved_moves = [
     `{"recall":{"thing":"post","way":"second"}}`,
     `{"recall":{"thing":"coat","way":"third"}}`,
     `{"reorder":["coat",0]}`,
@@ -107,8 +101,9 @@ test "a morning that the first version saved is still read" {
     `{"disown":"tap"}`,
     `{"disown":"cup"}`,
     `{"take_back":"tap"}`,
-  ])
+  ].join(",")
 
+  tab = open_with_save(`{"latest":1,"moves":[[1,[` + saved_moves + `]]],"endings":[]}`)
   expect tab.texts(css(".story .is-in_register b")) == ["coat", "post"]
   expect tab.texts(css(".lane.theirs b")) == ["cup"]
 }
@@ -117,13 +112,12 @@ test "a save from when any change undid the retracing has all its progress" {
   set_time_limit(120s)
   tab = open_tab("/")
   lose_the_keys_to_them(tab)
-  text = tab.stored(:local, "you-came-in") else panic("nothing was saved")
 
   // That page made its player retrace the cup and the record twice.
   (cup, record, fire) = (followed("cup"), followed("record"), followed("fire"))
   retold = `{"take_back":"window"},{"recall":{"thing":"window","way":"first"}}`
   later = "{cup},{record},{retold},{cup},{record},{fire},\"ask\""
-  tab.store(:local, "you-came-in", text.replace("]]]", ",{later}]]]"))
+  replace_save(tab, save_in(tab).replace("]]]", ",{later}]]]"))
   tab.reload()
   tab.click("The keys")
   expect tab.texts(css("h2")) == ["Still Warm"]
@@ -132,7 +126,7 @@ test "a save from when any change undid the retracing has all its progress" {
 fn followed(thing: Str) -> Text { `{"follow":{"thing":"` + thing + `","way":"first"}}` }
 
 test "a save that was edited by hand gets only its fair moves" {
-  tab = open_with_saved([
+  saved_moves = [
     `{"recall":{"thing":"coat","way":"third"}}`,
     `{"reorder":["coat",9007199254740991]}`,
     `{"open":"front_room_door"}`,
@@ -140,8 +134,9 @@ test "a save that was edited by hand gets only its fair moves" {
     `{"search":"record"}`,
     `{"follow":{"thing":"record","way":"first"}}`,
     `"ask"`,
-  ])
+  ].join(",")
 
+  tab = open_with_save(`{"latest":1,"moves":[[1,[` + saved_moves + `]]],"endings":[]}`)
   expect tab.texts(css(".totals span")) == ["You", "1 of 22 minutes", "Not you", "0 minutes"]
   expect tab.texts(css(".thing")) == ["coat", "post"] and tab.count(css(".car.in-register")) == 0
 }
@@ -162,13 +157,6 @@ const damage_notice = "Some of your saved game couldn’t be read, and has been 
 const two_nights = `{"latest":1,"moves":[[1,[{"recall":{"thing":"coat","way":"third"}},`
   + `{"disown":"post"}]],[6,[{"disown":"coat"},{"disown":"post"}]]],"endings":["lodger"]}`
 
-fn open_with_text(text: Str) -> BrowserTab {
-  tab = open_blank_tab()
-  tab.store(:local, "you-came-in", text)
-  tab.visit("/")
-  tab
-}
-
 fn expect_both_nights(tab: BrowserTab) {
   tab.visit("/?night=1")
   expect tab.texts(css(".totals span")) == ["You", "1 of 22 minutes", "Not you", "2 minutes"]
@@ -178,12 +166,12 @@ fn expect_both_nights(tab: BrowserTab) {
 
 test "a move that can't be read is skipped, and the page says so until your next move" {
   damaged = two_nights.replace(`{"disown":"coat"},`, `{"disown":"coat"},{"disown":"hat"},`)
-  tab = open_with_text(damaged)
+  tab = open_with_save(damaged)
   expect_both_nights(tab)
   tab.click("Look at the coat")
   expect tab.is_visible(damage_notice)
   tab.click("Open the kitchen door")
-  expect not tab.is_visible(damage_notice) and tab.stored(:local, "you-came-in.unread") == damaged
+  expect not tab.is_visible(damage_notice) and set_aside_in(tab) == damaged
   tab.reload()
   expect not tab.is_visible(damage_notice) and tab.count(css(".thing")) == 5
   expect_both_nights(tab)
@@ -196,17 +184,16 @@ test "wherever a save is damaged, all the rest of it is kept, and the old text i
   // The junk takes the place of a move in either night, of a night's entry, or of an ending.
   next = each(`{"recall"`, `{"disown":"coat"}`, `[6,`, `"lodger"`)
   damaged = two_nights.replace(next, "{junk},{next}")
-  tab = open_with_text(damaged)
+  tab = open_with_save(damaged)
   expect tab.is_visible(damage_notice)
   tab.click("Open the kitchen door")
-  expect tab.stored(:local, "you-came-in")
-    == two_nights.replace("]],[6", `,{"open":"kitchen_door"}]],[6`)
-  expect not tab.is_visible(damage_notice) and tab.stored(:local, "you-came-in.unread") == damaged
+  expect save_in(tab) == two_nights.replace("]],[6", `,{"open":"kitchen_door"}]],[6`)
+  expect not tab.is_visible(damage_notice) and set_aside_in(tab) == damaged
 }
 
 test "an ending that can't be read is skipped, and the others still count" {
   set_time_limit(120s)
-  tab = open_with_text(two_nights.replace(`"lodger"`, `"lodger","nonsense"`))
+  tab = open_with_save(two_nights.replace(`"lodger"`, `"lodger","nonsense"`))
   expect_both_nights(tab)
   expect tab.is_visible(damage_notice)
   tab.visit("/?night=1")
@@ -218,8 +205,8 @@ test "an ending that can't be read is skipped, and the others still count" {
 
 test "the line is shown if nothing can be read, and not for a sound save, or for none" {
   expect not open_tab("/").is_visible(damage_notice)
-  expect not open_with_text(two_nights).is_visible(damage_notice)
-  tab = open_with_text("not json")
+  expect not open_with_save(two_nights).is_visible(damage_notice)
+  tab = open_with_save("not json")
   expect tab.is_visible(damage_notice) and tab.is_visible("0 of 22 minutes")
   tell(tab, 1)
   expect not tab.is_visible(damage_notice) and tab.is_visible("1 of 22 minutes")
@@ -227,22 +214,22 @@ test "the line is shown if nothing can be read, and not for a sound save, or for
 
 test "a damaged save opens at the night that was last played, and plays on with no room to save" {
   damaged = two_nights.replace(`"latest":1`, `"latest":6`).replace("lodger", "hat")
-  tab = open_with_text(damaged)
+  tab = open_with_save(damaged)
   expect tab.address() == "/?night=6"
   tab.set_storage_full(true)
   tab.click("Open the kitchen door")
   tab.click("Open the front room door")
-  expect tab.count(css(".thing")) == 8 and tab.stored(:local, "you-came-in") == damaged
+  expect tab.count(css(".thing")) == 8 and save_in(tab) == damaged
   expect not tab.is_visible(damage_notice)
   tab.set_storage_full(false)
   say(tab, "tap", "I ran the tap")
   expect_both_nights(tab)
-  expect tab.count(css(".thing")) == 8 and tab.stored(:local, "you-came-in.unread") == damaged
+  expect tab.count(css(".thing")) == 8 and set_aside_in(tab) == damaged
 }
 
 test "a save that's damaged while two tabs are open is salvaged in both" {
   (tab, other) = (open_tab("/?night=1"), open_tab("/?night=6"))
-  tab.store(:local, "you-came-in", two_nights.replace("lodger", "hat"))
+  replace_save(tab, two_nights.replace("lodger", "hat"))
   expect tab.is_visible(damage_notice) and other.is_visible(damage_notice)
   for player in [tab, other] { player.click("Open the kitchen door") }
   for player in [tab, other] {
@@ -253,9 +240,8 @@ test "a save that's damaged while two tabs are open is salvaged in both" {
 }
 
 test "beginning again with a damaged save forgets that night, and keeps what was salvaged" {
-  tab = open_with_text(two_nights.replace("lodger", "hat"))
-  tab.click("Begin again")
-  tab.click("Forget it")
+  tab = open_with_save(two_nights.replace("lodger", "hat"))
+  begin_again(tab)
   tab.reload()
   expect tab.is_visible("0 of 22 minutes") and not tab.is_visible(damage_notice)
   tab.visit("/?night=6")
@@ -267,11 +253,11 @@ const with_movers = `{"latest":1,"mover":[[1,[{"disown":"coat"},{"disown":"post"
 
 test "a save whose moves are misspelled is set aside, and its endings still count" {
   set_time_limit(120s)
-  tab = open_with_text(with_movers)
+  tab = open_with_save(with_movers)
   expect tab.is_visible(damage_notice) and tab.is_disabled("Begin again")
   say(tab, "coat", "That wasn’t me")
   expect not tab.is_visible(damage_notice)
-  expect tab.stored(:local, "you-came-in.unread") == with_movers
+  expect set_aside_in(tab) == with_movers
   begin_again(tab)
   lose_the_keys_to_them(tab)
   finish(tab, "8:00, early.")
@@ -289,7 +275,7 @@ test "a save that lacks a part, or has a strange one, keeps its nights and shows
     sound.replace(`["lodger"]`, `["lodger"],"x":1`),
   )
 
-  tab = open_with_text(text)
+  tab = open_with_save(text)
   for (seed, minutes) in [(1, "3 minutes"), (6, "1 minute")] {
     tab.visit("/?night={seed}")
     expect tab.texts(css(".totals .theirs span")) == ["Not you", minutes]
@@ -298,7 +284,7 @@ test "a save that lacks a part, or has a strange one, keeps its nights and shows
 
   say(tab, "post", "That wasn’t me")
   expect not tab.is_visible(damage_notice)
-  expect tab.stored(:local, "you-came-in.unread") == if text == sound { none } else { some(text) }
+  expect set_aside_in(tab) == if text == sound { none } else { some(text) }
 }
 
 test "an ending that the save has lost counts while it's on show, and after beginning again" {
@@ -306,8 +292,7 @@ test "an ending that the save has lost counts while it's on show, and after begi
   tab = open_tab("/")
   lose_the_keys_to_them(tab)
   finish(tab, "8:00, early.")
-  text = tab.stored(:local, "you-came-in") else panic("nothing was saved")
-  tab.store(:local, "you-came-in", text.replace("handed_back", "handed_bck"))
+  replace_save(tab, save_in(tab).replace("handed_back", "handed_bck"))
   tab.reload()
   tab.click("The keys")
   expect tab.is_visible(damage_notice) and tab.is_visible("1 of 6 endings found")
@@ -333,7 +318,7 @@ test "however the save lost it, an ending that's been on show stays found, whate
   )
 
   to_the_keys = moves_telling(1, [:cup, :fire, :bath]) + [:search(:record)]
-  tab = open_with_text(`{"latest":6,"moves":[[1,` + "{json.encode(to_the_keys)}]],{endings}}")
+  tab = open_with_save(`{"latest":6,"moves":[[1,` + "{json.encode(to_the_keys)}]],{endings}}")
   tab.type("Night no.", "1")
   tab.click("Go")
   tab.click("The keys")
@@ -357,6 +342,6 @@ test "however the save lost it, an ending that's been on show stays found, whate
     }
   }
 
-  shelf = json.decode<Shelf>(tab.stored(:local, "you-came-in") else panic("nothing was saved"))
+  shelf = json.decode<Shelf>(save_in(tab))
   expect Set.of(shelf.endings).size == count and shelf.endings.has(:own_hands)
 }

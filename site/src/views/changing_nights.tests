@@ -1,8 +1,9 @@
 // Nothing that's begun on one night may change another.
 import test_tabs { BrowserTab, css, open_tab, wait }
-import ../player { moves_telling, open_what_is_solid, open_with_shelf, set_up }
+import ../player { open_what_is_solid, set_up }
+import ../saves { moves_telling, open_with_save, save_in, save_of }
 import ../rules/house { Thing }
-import ../rules/shelf { Shelf }
+import ../rules/night { Seed }
 
 with test_tabs
 
@@ -44,15 +45,12 @@ test "a block that's lifted on night 2 is put back by Back, and reorders neither
 
 // It's on night 2, with night 1 both behind it and ahead. The two have the same controls.
 fn open_between_nights() -> BrowserTab {
-  var shelf = Shelf {}
-  for seed in [2, 1] {
+  nights = [Seed(2), 1].map(seed => {
     moves = moves_telling(seed, Thing.all.filter(thing => thing.room != :hall))
-    for move in moves.filter(move => move != :open(:kitchen_drawer)) {
-      shelf.record(seed, move, none)
-    }
-  }
+    (seed, moves.filter(move => move != :open(:kitchen_drawer)))
+  })
 
-  tab = open_with_shelf(shelf)
+  tab = open_with_save(save_of(nights))
   tab.resize(1280, 800)
   for night in ["2", "1"] {
     tab.type("Night no.", night)
@@ -71,7 +69,7 @@ test "whatever is lifted or dragged is put back, however the night changes" {
     each(("Move the post", "Move the coat"), ("Move the cup’s row", "Move the tap’s row"))
   grip = each(Grip.all)
   tab = open_between_nights()
-  saved = tab.stored(:local, "you-came-in")
+  saved = save_in(tab)
   for exit in ["Back", "Forward", "Another night"] {
     tab.click("Workings")
     match grip {
@@ -108,14 +106,14 @@ test "whatever is lifted or dragged is put back, however the night changes" {
 
     if exit == "Back" { tab.forward() } else { tab.back() }
     expect tab.address() == "/?night=2" and tab.count(css(":popover-open")) == 0
-    expect tab.stored(:local, "you-came-in") == saved
+    expect save_in(tab) == saved
   }
 }
 
 test "a button that's held down while the night changes isn't pressed on the other night" {
   set_time_limit(240s)
   tab = open_between_nights()
-  saved = tab.stored(:local, "you-came-in")
+  saved = save_in(tab)
   for (leaf, button) in [
     ("Your story", "Open the kitchen drawer"),
     ("Your story", "Pull open the kitchen drawer"),
@@ -127,7 +125,7 @@ test "a button that's held down while the night changes isn't pressed on the oth
     tab.pointer_down()
     tab.back()
     tab.pointer_up()
-    expect tab.stored(:local, "you-came-in") == saved
+    expect save_in(tab) == saved
     tab.forward()
   }
 }
@@ -135,10 +133,10 @@ test "a button that's held down while the night changes isn't pressed on the oth
 test "Back withdraws the question of forgetting a night, and forgets neither" {
   set_time_limit(120s)
   tab = open_between_nights()
-  saved = tab.stored(:local, "you-came-in")
+  saved = save_in(tab)
   tab.click("Begin again")
   expect tab.is_visible("Forget it")
   tab.back()
   expect tab.address() == "/?night=1" and not tab.is_visible("Forget it")
-  expect tab.stored(:local, "you-came-in") == saved
+  expect save_in(tab) == saved
 }

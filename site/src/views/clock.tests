@@ -1,5 +1,5 @@
 import test_tabs { css, open_tab }
-import ../player { finish, first_night, lose_the_keys_to_them, say, set_up, time_on }
+import ../player { begin_again, finish, first_night, lose_the_keys_to_them, say, set_up, time_on }
 
 with test_tabs
 
@@ -54,8 +54,7 @@ test "empty searches and wrong guesses make you late, until you begin again" {
   expect time_on(tab) == "8:00"
   tab.visit("/?night=1")
   expect time_on(tab) == "8:08"
-  tab.click("Begin again")
-  tab.click("Forget it")
+  begin_again(tab)
   tab.click("Workings")
   expect time_on(tab) == "8:00" and tab.count(css(".entry")) == 0
 }

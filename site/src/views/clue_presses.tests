@@ -1,6 +1,6 @@
 import test_tabs { BrowserTab, css, open_tab }
 import ../player {
-  expect_in_sight, finish, open_what_is_solid, retrace, say, set_up, tell, time_on,
+  begin_again, expect_in_sight, finish, open_what_is_solid, retrace, say, set_up, tell, time_on,
 }
 
 with test_tabs
@@ -130,8 +130,7 @@ test "pressing the clues leaves the retracing alone, and beginning again leaves 
   retrace(tab, ["record"])
   expect tab.is_visible("They played a record out loud. And then?")
   finish(tab, "8:00, early.")
-  tab.click("Begin again")
-  tab.click("Forget it")
+  begin_again(tab)
   tab.click("Workings")
   expect tab.count(css(".entry, .pinned button")) == 0
 }

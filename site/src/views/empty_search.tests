@@ -1,8 +1,7 @@
 // An empty search takes five minutes, so it must never seem to have done nothing.
 import test_tabs { BrowserTab, css, open_tab }
-import ../player {
-  expect_in_sight, moves_telling, open_after, open_what_is_solid, row_of, say, set_up, time_on,
-}
+import ../player { expect_in_sight, open_what_is_solid, row_of, say, set_up, time_on }
+import ../saves { moves_telling, open_with_save, save_of }
 import ../rules/game { Move }
 import ../rules/latch { Latch }
 
@@ -38,7 +37,9 @@ test "what it found is in sight, from a close-up, from the keys and from the wor
 fn open_at_the_search(width: Int, height: Int, are_drawers_open: Bool = true) -> BrowserTab {
   drawers = Latch.all.filter(latch => latch.holds is not none).map(latch => Move.open(latch))
   moves = moves_telling(1, [:cup, :record, :fire])
-  tab = open_after(1, moves.filter(move => are_drawers_open or not drawers.has(move)))
+  tab = open_with_save(save_of([
+    (1, moves.filter(move => are_drawers_open or not drawers.has(move))),
+  ]))
   tab.resize(width, height)
   tab
 }

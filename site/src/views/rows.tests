@@ -1,7 +1,9 @@
 import test_tabs { BrowserTab, css, open_blank_tab, open_tab }
 import ../player {
-  expect_in_sight, finish, first_night, open_what_is_solid, retrace, row_of, say, set_up, time_on,
+  begin_again, expect_in_sight, finish, first_night, open_what_is_solid, retrace, row_of, say,
+  set_up, time_on,
 }
+import ../saves { open_with_save }
 
 with test_tabs
 
@@ -179,8 +181,7 @@ test "two tabs share a night's workings, and beginning again clears just that ni
 
   tab.reload()
   expect rows_on(tab) == "coat post" and tab.count(css(".crossed-out")) == 2
-  tab.click("Begin again")
-  tab.click("Forget it")
+  begin_again(tab)
   say(tab, "coat", "That wasn’t me")
   expect rows_on(same) == "coat" and same.count(css(".crossed-out")) == 0
   expect rows_on(other) == "post" and other.count(css(".crossed-out")) == 1
@@ -202,9 +203,7 @@ const from_before_the_clock = [
 
 test "a save from before the clock has its ending, its rows and its empty searches" {
   set_time_limit(120s)
-  tab = open_blank_tab()
-  tab.store(:local, "you-came-in", from_before_the_clock)
-  tab.visit("/")
+  tab = open_with_save(from_before_the_clock)
   expect rows_on(tab) == as_set_up and tab.count(css(".crossed-out, .damage")) == 0
   tab.click("The keys")
   expect tab.texts(css("h2")) == ["Still Warm"] and time_on(tab) == "8:05"
@@ -214,11 +213,9 @@ test "a save from before the clock has its ending, its rows and its empty search
 test "in a small window, a row that you carry or tab to stays clear of the clues" {
   set_time_limit(240s)
   (width, height) = each((360, 640), (844, 390), (1024, 620))
-  tab = open_blank_tab()
+  tab = open_with_save(from_before_the_clock)
   tab.resize(width, height)
   tab.set_reduced_motion(true)
-  tab.store(:local, "you-came-in", from_before_the_clock)
-  tab.visit("/")
   open_what_is_solid(tab)
   tab.click("Workings")
   expect not tab.overflows_horizontally(css("html"))

@@ -1,9 +1,7 @@
 // The button in the scene where the keys turn out to be theirs.
 import test_tabs { BrowserTab, css, open_tab }
-import ../player {
-  expect_in_sight, finish, moves_telling, open_after, open_what_is_solid, retrace, set_up, tell,
-  time_on,
-}
+import ../player { expect_in_sight, finish, open_what_is_solid, retrace, set_up, tell, time_on }
+import ../saves { moves_telling, open_with_save, replace_save, save_in, save_of }
 import ../reader { varied_nights }
 import ../rules/game { Move }
 import ../rules/house { Thing }
@@ -28,7 +26,7 @@ test "one press or two opens the workings at a row of theirs, and changes nothin
   open_what_is_solid(tab)
   tab.click("Search the record")
   expect tab.has_text(css(".leaf"), warning)
-  saved = tab.stored(:local, "you-came-in")
+  saved = save_in(tab)
   for is_double in [false, true] {
     tab.click("The keys")
     if is_double {
@@ -38,7 +36,7 @@ test "one press or two opens the workings at a row of theirs, and changes nothin
     }
 
     expect_row_in_sight(tab, "fire", 800)
-    expect tab.stored(:local, "you-came-in") == saved and time_on(tab) == "8:00"
+    expect save_in(tab) == saved and time_on(tab) == "8:00"
   }
 
   finish(tab, "8:00, early.")
@@ -66,14 +64,16 @@ test "from the search to the meeting, no button that leads on chooses a place fo
   mystery = Mystery(seed)
   trail = mystery.night.order.map(thing => Move.follow(mystery.night.act(thing)))
   onward = [Move.search(mystery.hiding_place)] + trail
-  tab = open_after(seed, moves_telling(seed, Thing.all) + onward[..each(0, 1, 2, 14, 15)])
-  saved = tab.stored(:local, "you-came-in")
+  tab = open_with_save(save_of([
+    (seed, moves_telling(seed, Thing.all) + onward[..each(0, 1, 2, 14, 15)]),
+  ]))
+  saved = save_in(tab)
   for leaf in ["Your story", "The keys", "Workings"] {
     tab.click(leaf)
     for words in tab.texts(css(".press")) {
       tab.click(words)
       expect tab.count(css(".choices, .thing[aria-pressed=true]")) == 0 and time_on(tab) == "8:00"
-      tab.store(:local, "you-came-in", saved)
+      replace_save(tab, saved)
       tab.click(leaf)
     }
   }
@@ -86,7 +86,7 @@ test "it shows the topmost of their rows, wherever their first step and the keys
   for theirs in [[Thing.fire, :cup, :record], [:fire, :record, :cup]] {
     // The topmost is so far down that it has to be scrolled to.
     lowered = theirs.map(thing => Move.move_row(thing, 13))
-    tab = open_after(1, moves_telling(1, theirs) + lowered + [:search(:record)])
+    tab = open_with_save(save_of([(1, moves_telling(1, theirs) + lowered + [:search(:record)])]))
     tab.resize(width, height)
     tab.click("The keys")
     tab.click("Work out their trail")

@@ -1,0 +1,44 @@
+// Helpers for page tests that write a save, or read one back.
+import json
+import test_tabs { BrowserTab, open_blank_tab }
+import ./rules/game { Move }
+import ./rules/house { Thing }
+import ./rules/latch { Latch }
+import ./rules/night { Night, Seed }
+import ./rules/shelf { Shelf }
+
+// The address names no night, so the page opens at the save's latest.
+pub fn open_with_save(text: Str) -> BrowserTab {
+  tab = open_blank_tab()
+  replace_save(tab, text)
+  tab.visit("/")
+  tab
+}
+
+// An open page hears of this as it would of another tab's move.
+pub fn replace_save(tab: BrowserTab, text: Str) { tab.store(:local, "you-came-in", text) }
+
+pub fn save_in(tab: BrowserTab) -> Text {
+  tab.stored(:local, "you-came-in") else panic("nothing was saved")
+}
+
+pub fn set_aside_in(tab: BrowserTab) -> Text? { tab.stored(:local, "you-came-in.unread") }
+
+// A sound save of these nights' moves, with no endings.
+pub fn save_of(nights: [(Seed, List<Move>)]) -> Text {
+  var shelf = Shelf {}
+  for (seed, moves) in nights {
+    for move in moves { shelf.record(seed, move, none) }
+  }
+
+  json.encode(shelf)
+}
+
+// The moves that tell any night truly, but for `denied`, and open whatever turns solid.
+pub fn moves_telling(seed: Seed, denied: [Thing]) -> List<Move> {
+  night = Night(seed)
+  night.order.flat_map(thing => {
+    said: Move = if denied.has(thing) { :disown(thing) } else { :recall(night.act(thing)) }
+    [said] + Latch.all.map(latch => Move.open(latch))
+  })
+}
