@@ -18,11 +18,42 @@ pub const first_night = [
   ("window", "opened the window"),
 ]
 
+pub const upstairs = "stairs cat bath book mirror window"
+pub const true_order = "coat post fern cup record tap chair fire {upstairs}"
+
+// The fire, the record and the cup are out of turn here, and the rest are in the true order.
+pub const muddled_order = "coat post fire record cup fern tap chair {upstairs}"
+
 // Gives a true account of the night's first `count` acts, and opens whatever turns solid.
 pub fn tell(tab: BrowserTab, count: Int, denying: [Str] = []) {
-  for (thing, deed) in first_night[..count] {
-    say(tab, thing, if denying.has(thing) { "That wasn’t me" } else { "I {deed}" })
+  for (thing, _) in first_night[..count] {
+    account_for(tab, thing, denying)
     open_what_is_solid(tab)
+  }
+}
+
+// Accounts for the whole night, so that the search is on. The things are told or disowned in
+// `order`, which is then the order of the rows. The keys are with the record.
+pub fn reach_the_search(
+  tab: BrowserTab,
+  order: Str = true_order,
+  denying: [Str] = ["cup", "record", "fire"],
+  opens_drawers: Bool = true,
+) {
+  for thing in order.words() {
+    account_for(tab, thing, denying)
+    if opens_drawers { open_what_is_solid(tab) } else { open_solid_doors(tab) }
+  }
+}
+
+fn account_for(tab: BrowserTab, thing: Str, denying: [Str]) {
+  (_, deed) = first_night.first_where(((name, _)) => name == thing) else panic("no such thing")
+  say(tab, thing, if denying.has(thing) { "That wasn’t me" } else { "I {deed}" })
+}
+
+fn open_solid_doors(tab: BrowserTab) {
+  for door in ["kitchen door", "front room door", "stair gate", "bathroom door", "bedroom door"] {
+    if tab.is_visible("Pull open the {door}") { tab.click("Pull open the {door}") }
   }
 }
 
@@ -41,21 +72,9 @@ pub fn retrace(tab: BrowserTab, denied: [Str]) {
   }
 }
 
-// Disowns three acts against the night's order, and tells the rest truly. The drawers stay shut.
-pub fn set_up(tab: BrowserTab) {
-  denied = ["fire", "record", "cup"]
-  tell(tab, 2)
-  for thing in denied { say(tab, thing, "That wasn’t me") }
-  for (thing, deed) in first_night[2..] {
-    if thing == "stairs" { tab.click("Pull open the stair gate") }
-    if thing == "bath" { tab.click("Pull open the bathroom door") }
-    if thing == "book" { tab.click("Pull open the bedroom door") }
-    if not denied.has(thing) { say(tab, thing, "I {deed}") }
-  }
-}
-
+// Goes as far as the gap where the keys were, with their rows muddled and the drawers shut.
 pub fn lose_the_keys_to_them(tab: BrowserTab) {
-  set_up(tab)
+  reach_the_search(tab, order: muddled_order, opens_drawers: false)
   say(tab, "record", "Look for the keys here")
 }
 
@@ -74,6 +93,14 @@ pub fn begin_again(tab: BrowserTab) {
 
 pub fn row_of(thing: Str, part: Str = "") -> Text { css("li:has([data-row={thing}]) {part}") }
 
+// Turns to the workings, and reads the rows from the top.
+pub fn rows_on(tab: BrowserTab) -> Text {
+  tab.click("Workings")
+  tab.texts(css(".entry b")).join(" ")
+}
+
+pub fn crossed_on(tab: BrowserTab) -> Text { tab.texts(css(".crossed-out b")).join(" ") }
+
 pub fn time_on(tab: BrowserTab) -> Text { tab.texts(css(".clock time"))[0] }
 
 // It's wholly inside the window and the part of the leaf that shows, and clear of the picture and
@@ -83,4 +110,10 @@ pub fn expect_in_sight(tab: BrowserTab, target: Str, window_height: Int) {
   expect box.y.round() >= max(0.0, leaf.y).floor()
   expect (box.y + box.height).round() <= min(F64(window_height), leaf.y + leaf.height).ceil()
   for cover in [".frame", ".clock"] { expect not box.overlaps(tab.bounding_box(css(cover))) }
+}
+
+// In the workings, the pinned clues can cover a row too.
+pub fn expect_in_sight_below_clues(tab: BrowserTab, target: Str, window_height: Int) {
+  expect_in_sight(tab, target, window_height)
+  expect not tab.bounding_box(target).overlaps(tab.bounding_box(css(".pinned")))
 }

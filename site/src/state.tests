@@ -1,6 +1,8 @@
 import json
 import test_tabs { BrowserTab, css, open_blank_tab, open_tab }
-import ./player { begin_again, finish, first_night, lose_the_keys_to_them, retrace, say, tell }
+import ./player {
+  begin_again, finish, first_night, lose_the_keys_to_them, reach_the_search, retrace, say, tell,
+}
 import ./saves { moves_telling, open_with_save, replace_save, save_in, set_aside_in }
 
 with test_tabs
@@ -55,7 +57,7 @@ test "beginning again asks first, and shuts the doors in every tab" {
 test "beginning again forgets that night, and keeps the others and the endings found" {
   set_time_limit(120s)
   tab = open_tab("/")
-  tell(tab, 14, denying: ["cup", "fire", "chair"])
+  reach_the_search(tab, denying: ["cup", "fire", "chair"])
   tab.click("Search the record")
   say(tab, "bath", "That wasn’t me")
   tab.click("Lose them again")
@@ -298,7 +300,7 @@ test "an ending that the save has lost counts while it's on show, and after begi
   expect tab.is_visible(damage_notice) and tab.is_visible("1 of 6 endings found")
   begin_again(tab)
   everything = first_night.map(((thing, _)) => thing)
-  tell(tab, 14, denying: everything)
+  reach_the_search(tab, denying: everything)
   tab.click("Search the record")
   retrace(tab, everything)
   tab.click("Ask them for the keys")

@@ -1,6 +1,6 @@
 // Nothing that's begun on one night may change another.
 import test_tabs { BrowserTab, css, open_tab, wait }
-import ../player { open_what_is_solid, set_up }
+import ../player { muddled_order, reach_the_search }
 import ../saves { moves_telling, open_with_save, save_in, save_of }
 import ../rules/house { Thing }
 import ../rules/night { Seed }
@@ -13,8 +13,7 @@ test "a block that's lifted on night 2 is put back by Back, and reorders neither
   set_time_limit(240s)
   tab = open_tab("/")
   tab.resize(1280, 800)
-  set_up(tab)
-  open_what_is_solid(tab)
+  reach_the_search(tab, order: muddled_order)
   tab.type("Night no.", "2")
   tab.click("Go")
   for thing in ["post", "coat"] {

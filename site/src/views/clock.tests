@@ -1,5 +1,8 @@
 import test_tabs { css, open_tab }
-import ../player { begin_again, finish, first_night, lose_the_keys_to_them, say, set_up, time_on }
+import ../player {
+  begin_again, finish, first_night, lose_the_keys_to_them, muddled_order, reach_the_search, say,
+  time_on,
+}
 
 with test_tabs
 
@@ -16,7 +19,7 @@ test "each price is given beside the choices that cost it" {
   set_time_limit(120s)
   (search, guess) = ("An empty search takes 5 minutes.", "Each wrong guess takes 1 minute.")
   tab = open_tab("/")
-  set_up(tab)
+  reach_the_search(tab, order: muddled_order, opens_drawers: false)
   for leaf in ["Close up", "The keys", "Workings"] {
     tab.click(leaf)
     expect tab.is_visible(search) and not tab.is_visible(guess)
@@ -30,7 +33,7 @@ test "each price is given beside the choices that cost it" {
 test "empty searches and wrong guesses make you late, until you begin again" {
   set_time_limit(120s)
   tab = open_tab("/")
-  set_up(tab)
+  reach_the_search(tab, order: muddled_order, opens_drawers: false)
   expect time_on(tab) == "8:00"
   for (thing, words, time) in [
     ("fern", "Look for the keys here", "8:05"),
@@ -62,7 +65,7 @@ test "empty searches and wrong guesses make you late, until you begin again" {
 test "the clock stops at noon, and the ending is the same" {
   set_time_limit(240s)
   tab = open_tab("/")
-  set_up(tab)
+  reach_the_search(tab, order: muddled_order, opens_drawers: false)
   tab.click("The keys")
   for (thing, _) in first_night {
     if thing != "record" { tab.click("Search the {thing}") }

@@ -1,5 +1,5 @@
 import test_tabs { BrowserTab, css, open_blank_tab, open_tab }
-import ../player { expect_in_sight, open_what_is_solid, say, set_up, tell }
+import ../player { expect_in_sight, muddled_order, open_what_is_solid, reach_the_search, say, tell }
 import ../reader { varied_nights }
 import ../rules/mystery { Mystery }
 
@@ -78,7 +78,7 @@ test "on a phone, a look brings the caption, evidence, choices and your minutes 
   tab.resize(390, 800)
   tab.set_reduced_motion(true)
   tab.visit("/")
-  set_up(tab)
+  reach_the_search(tab, order: muddled_order, opens_drawers: false)
 
   // From the top of the page, and from the bottom. The chair has the longest evidence.
   for (thing, scroll) in [("cup", -2000.0), ("chair", -2000.0), ("cup", 2000.0)] {
@@ -125,7 +125,7 @@ test "the search and its price are in sight, and never cover the close-up's pict
   set_time_limit(480s)
   tab = open_tab("/")
   tab.set_reduced_motion(true)
-  set_up(tab)
+  reach_the_search(tab, order: muddled_order, opens_drawers: false)
   for (width, height) in [(1280, 800), (390, 800), (1366, 650), (768, 1024), (1920, 1080)] {
     tab.resize(width, height)
     for thing in ["chair", "tap", "fern", "window"] {
@@ -144,7 +144,7 @@ test "the choices hold still when the search comes and goes" {
   set_time_limit(120s)
   tab = open_tab("/")
   tab.resize(1280, 800)
-  set_up(tab)
+  reach_the_search(tab, order: muddled_order, opens_drawers: false)
   before = tab.bounding_box(css(".choices")).y
   expect tab.is_visible("Look for the keys here")
   tab.click("Take it back")

@@ -1,6 +1,7 @@
 import test_tabs { BrowserTab, css, open_tab }
 import ../player {
-  begin_again, expect_in_sight, finish, open_what_is_solid, retrace, say, set_up, tell, time_on,
+  begin_again, crossed_on, expect_in_sight, expect_in_sight_below_clues, finish, muddled_order,
+  open_what_is_solid, reach_the_search, retrace, rows_on, say, time_on, true_order, upstairs,
 }
 
 with test_tabs
@@ -11,14 +12,6 @@ const tape = "They’re still jingling after the coat."
 const note = "They aren’t in the kitchen."
 const diary = "They were put down before anyone got to the fire."
 
-const upstairs = "stairs cat bath book mirror window"
-
-// The rows are in the true order, and every drawer is open.
-fn set_up_in_order(tab: BrowserTab) {
-  tell(tab, 14, denying: ["cup", "record", "fire"])
-  tab.click("Workings")
-}
-
 fn report_on(tab: BrowserTab) -> Text { tab.texts(css(".pinned [role=status]"))[0] }
 
 fn press(tab: BrowserTab, clue: Str) -> Text {
@@ -26,14 +19,11 @@ fn press(tab: BrowserTab, clue: Str) -> Text {
   report_on(tab)
 }
 
-fn rows_on(tab: BrowserTab) -> Text { tab.texts(css(".entry b")).join(" ") }
-
-fn crossed_on(tab: BrowserTab) -> Text { tab.texts(css(".crossed-out b")).join(" ") }
-
 test "four presses leave just the record, and a reload keeps the crosses" {
   set_time_limit(120s)
   tab = open_tab("/")
-  set_up_in_order(tab)
+  reach_the_search(tab)
+  tab.click("Workings")
   expect tab.texts(css(".pinned h3")) == ["Press a clue to cross out what it rules out"]
   expect report_on(tab) == "“Before” and “after” go by the order of the rows."
   expect press(tab, timer) == "8 rows newly crossed out by the egg timer."
@@ -44,7 +34,7 @@ test "four presses leave just the record, and a reload keeps the crosses" {
   expect press(tab, diary) == "3 rows newly crossed out, from the fire down."
   for _ in 0..2 {
     expect crossed_on(tab) == "coat post fern cup tap chair fire {upstairs}"
-    expect rows_on(tab) == "coat post fern cup record tap chair fire {upstairs}"
+    expect rows_on(tab) == true_order
     expect tab.texts(css(".look")).join("") == "Search" and time_on(tab) == "8:00"
     tab.reload()
     tab.click("Workings")
@@ -54,7 +44,8 @@ test "four presses leave just the record, and a reload keeps the crosses" {
 test "a press only adds crosses, on searched rows too, and each is restored from its row" {
   set_time_limit(120s)
   tab = open_tab("/")
-  set_up_in_order(tab)
+  reach_the_search(tab)
+  tab.click("Workings")
   tab.click("Search the tap")
   tab.click("Cross out the record")
   for count in ["3", "No"] {
@@ -120,7 +111,8 @@ test "on another night, the clues are pressed by keyboard alone" {
 test "pressing the clues leaves the retracing alone, and beginning again leaves none to press" {
   set_time_limit(120s)
   tab = open_tab("/")
-  set_up_in_order(tab)
+  reach_the_search(tab)
+  tab.click("Workings")
   tab.click("Search the record")
   retrace(tab, ["cup"])
   tab.click("Workings")
@@ -140,7 +132,8 @@ test "a press keeps your place, with the clues and its report in sight" {
   tab = open_tab("/")
   tab.resize(each(1280, 390), 800)
   tab.set_reduced_motion(true)
-  set_up_in_order(tab)
+  reach_the_search(tab)
+  tab.click("Workings")
 
   // With the record crossed out, the last press changes the caption, above the rows on a phone.
   tab.click("Cross out the record")
@@ -148,11 +141,8 @@ test "a press keeps your place, with the clues and its report in sight" {
   tab.scroll_by(css("[data-row=coat]"), 0.0, 2000.0)
   place = tab.bounding_box(last_row).y
   expect press(tab, diary) == "7 rows newly crossed out, from the fire down."
-  for target in [last_row, css(".outcome"), timer, tape, note, diary] {
-    expect_in_sight(tab, target, 800)
-  }
-
-  expect not tab.bounding_box(last_row).overlaps(tab.bounding_box(css(".pinned")))
+  expect_in_sight_below_clues(tab, last_row, 800)
+  for target in [css(".outcome"), timer, tape, note, diary] { expect_in_sight(tab, target, 800) }
   for part in ["html", ".leaf", ".workings"] { expect not tab.overflows_horizontally(css(part)) }
 
   for clue in [diary, timer, tape, note] {
@@ -164,8 +154,7 @@ test "a press keeps your place, with the clues and its report in sight" {
 test "with the rows in a wrong order, a press goes by them, and gives nothing away" {
   set_time_limit(120s)
   tab = open_tab("/")
-  set_up(tab)
-  open_what_is_solid(tab)
+  reach_the_search(tab, order: muddled_order)
   tab.click("Workings")
   expect press(tab, diary) == "12 rows newly crossed out, from the fire down."
   expect crossed_on(tab) == "fire record cup fern tap chair {upstairs}"
@@ -180,7 +169,8 @@ test "with the rows in a wrong order, a press goes by them, and gives nothing aw
 test "presses in two tabs add up" {
   set_time_limit(120s)
   tab = open_tab("/?night=1")
-  set_up_in_order(tab)
+  reach_the_search(tab)
+  tab.click("Workings")
   other = open_tab("/?night=1")
   other.click("Workings")
   tab.click(note)

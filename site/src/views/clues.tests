@@ -1,5 +1,5 @@
 import test_tabs { css, open_tab }
-import ../player { expect_in_sight, lose_the_keys_to_them, retrace, say, tell }
+import ../player { expect_in_sight, lose_the_keys_to_them, reach_the_search, retrace, say, tell }
 
 with test_tabs
 
@@ -10,7 +10,7 @@ test "a drawer gives up its clue only once it's open" {
   expect tab.count(css(".clues b")) == 0
   tell(tab, 7)
   expect tab.texts(css(".clues b")) == ["They’re with a thing that took 3 or 4 minutes."]
-  tell(tab, 14, denying: ["bath", "book", "mirror", "window"])
+  reach_the_search(tab, denying: ["bath", "book", "mirror", "window"])
   expect tab.texts(css(".clues b")) == [
     "They’re with a thing that took 3 or 4 minutes.",
     "They’re still jingling after the coat.",
@@ -29,7 +29,7 @@ test "a drawer gives up its clue only once it's open" {
 test "a wrong place is crossed off, and the search waits while the account is incomplete" {
   set_time_limit(120s)
   tab = open_tab("/")
-  tell(tab, 14, denying: ["bath", "book", "mirror", "window"])
+  reach_the_search(tab, denying: ["bath", "book", "mirror", "window"])
   say(tab, "cat", "Look for the keys here")
   expect tab.is_visible("You look under the cat. Nothing.") and tab.is_disabled("Search the cat")
   say(tab, "book", "Take it back")
@@ -42,7 +42,7 @@ test "a wrong place is crossed off, and the search waits while the account is in
 test "keys that were disowned have to be followed" {
   set_time_limit(120s)
   tab = open_tab("/")
-  tell(tab, 14, denying: ["cup", "record", "fire"])
+  reach_the_search(tab)
   tab.click("Search the record")
   say(tab, "record", "They played a record out loud")
   expect tab.has_text(css(".verdict"), "they went somewhere else first")
@@ -135,7 +135,7 @@ test "the scene that a search leads to is in sight, though you had scrolled past
   tab = open_tab("/")
   tab.resize(width, height)
   tab.set_reduced_motion(true)
-  tell(tab, 14, denying: ["cup", "fire", denied])
+  reach_the_search(tab, denying: ["cup", "fire", denied])
   tab.scroll_by(css(".places"), 0.0, 1000.0)
   tab.click("Search the record")
   expect_in_sight(tab, css(".leaf h2"), height)

@@ -1,9 +1,9 @@
 // An empty search takes five minutes, so it must never seem to have done nothing.
 import test_tabs { BrowserTab, css, open_tab }
-import ../player { expect_in_sight, open_what_is_solid, row_of, say, set_up, time_on }
-import ../saves { moves_telling, open_with_save, save_of }
-import ../rules/game { Move }
-import ../rules/latch { Latch }
+import ../player {
+  expect_in_sight, expect_in_sight_below_clues, muddled_order, reach_the_search, row_of, say,
+  time_on,
+}
 
 with test_tabs
 
@@ -12,8 +12,7 @@ const windows = [(390, 800), (390, 664), (844, 340), (1280, 800)]
 fn expect_searched_in_vain(tab: BrowserTab, thing: Str, height: Int) {
   result = row_of(thing, ".look")
   expect tab.texts(result) == ["Searched in vain"]
-  expect_in_sight(tab, result, height)
-  expect not tab.bounding_box(result).overlaps(tab.bounding_box(css(".pinned")))
+  expect_in_sight_below_clues(tab, result, height)
 }
 
 test "what it found is in sight, from a close-up, from the keys and from the workings" {
@@ -21,8 +20,7 @@ test "what it found is in sight, from a close-up, from the keys and from the wor
   (width, height) = each(windows)
   tab = open_tab("/")
   tab.resize(width, height)
-  set_up(tab)
-  open_what_is_solid(tab)
+  reach_the_search(tab, order: muddled_order)
   say(tab, "window", "Look for the keys here")
   expect_in_sight(tab, css("p", text: "You look behind the bedroom curtain. Nothing."), height)
   expect time_on(tab) == "8:05"
@@ -34,20 +32,12 @@ test "what it found is in sight, from a close-up, from the keys and from the wor
   expect_searched_in_vain(tab, "mirror", height)
 }
 
-fn open_at_the_search(width: Int, height: Int, are_drawers_open: Bool = true) -> BrowserTab {
-  drawers = Latch.all.filter(latch => latch.holds is not none).map(latch => Move.open(latch))
-  moves = moves_telling(1, [:cup, :record, :fire])
-  tab = open_with_save(save_of([
-    (1, moves.filter(move => are_drawers_open or not drawers.has(move))),
-  ]))
-  tab.resize(width, height)
-  tab
-}
-
 test "that holds in any window, however far it has been scrolled from the button" {
   set_time_limit(240s)
   (width, height) = each(windows[..] + [(360, 640), (720, 780), (1024, 620)])
-  tab = open_at_the_search(width, height)
+  tab = open_tab("/")
+  reach_the_search(tab)
+  tab.resize(width, height)
   for (leaf, thing, scroll) in [
     ("Close up", "coat", -2000.0), ("Close up", "mirror", 2000.0),
     ("The keys", "tap", -2000.0), ("The keys", "stairs", 2000.0),
@@ -70,7 +60,9 @@ test "that holds in any window, however far it has been scrolled from the button
 
 test "a row that's in sight doesn't move when it's searched, even just under the clues" {
   set_time_limit(120s)
-  tab = open_at_the_search(each(390, 1280), 664, are_drawers_open: each(true, false))
+  tab = open_tab("/")
+  reach_the_search(tab, opens_drawers: each(true, false))
+  tab.resize(each(390, 1280), 664)
   tab.click("Workings")
   tab.focus("Search the fern")
   (row, clues) = (tab.bounding_box(row_of("fern")), tab.bounding_box(css(".pinned")))
@@ -84,7 +76,9 @@ test "a row that's in sight doesn't move when it's searched, even just under the
 test "a double click searches once, though the result scrolls another place under the pointer" {
   set_time_limit(120s)
   (width, height) = each(windows)
-  tab = open_at_the_search(width, height)
+  tab = open_tab("/")
+  reach_the_search(tab)
+  tab.resize(width, height)
   tab.click("The keys")
   tab.double_click("Search the coat")
   expect time_on(tab) == "8:05"

@@ -1,12 +1,12 @@
-import test_tabs { BrowserTab, css, open_tab }
-import ../player { first_night, lose_the_keys_to_them, retrace, say, tell }
+import test_tabs { css, open_tab }
+import ../player { first_night, lose_the_keys_to_them, reach_the_search, retrace, say }
 
 with test_tabs
 
 test "finding the keys ends the morning, and even then a recollection can be taken back" {
   set_time_limit(120s)
   tab = open_tab("/")
-  tell(tab, 14, denying: ["cup", "fire", "bath"])
+  reach_the_search(tab, denying: ["cup", "fire", "bath"])
   tab.click("Search the cup")
   tab.click("Search the record")
   expect tab.texts(css("h2")) == ["Where You Left Them"]
@@ -17,14 +17,6 @@ test "finding the keys ends the morning, and even then a recollection can be tak
   expect tab.count(css(".car.in-register")) == 0
   tab.click("That wasn’t me")
   expect tab.has_text(css(".caption"), "They have your keys.")
-}
-
-fn reach_the_keys(denied: [Str]) -> BrowserTab {
-  tab = open_tab("/")
-  tell(tab, 14, denying: denied)
-  tab.click("Search the record")
-  if denied.has("record") { retrace(tab, denied) }
-  tab
 }
 
 test "each ending has its own title, last words and picture" {
@@ -39,9 +31,15 @@ test "each ending has its own title, last words and picture" {
     (everything[..], "Thank You for Having Me", "None of it was you"),
   )
 
-  tab = reach_the_keys(denied.words().list())
+  tab = open_tab("/")
+  reach_the_search(tab, denying: denied.words().list())
+  tab.click("Search the record")
   were_theirs = denied.contains("record")
-  if were_theirs { tab.click("Ask them for the keys") }
+  if were_theirs {
+    retrace(tab, denied.words().list())
+    tab.click("Ask them for the keys")
+  }
+
   expect tab.texts(css("h2")) == [heading] and tab.has_text(css(".last-words"), words)
   expect tab.has_text(css(".setting-off"), "You leave at 8:00, early.")
   expect tab.has_text(css(".last-words"), "There they are.") == not were_theirs
@@ -51,19 +49,29 @@ test "each ending has its own title, last words and picture" {
 
 test "someone who was only ever downstairs isn't heard upstairs" {
   set_time_limit(120s)
-  tab = reach_the_keys(["cup", "chair", "fire"])
+  tab = open_tab("/")
+  reach_the_search(tab, denying: ["cup", "chair", "fire"])
+  tab.click("Search the record")
   expect tab.has_text(css(".last-words"), "As you lock up, somebody indoors turns over")
 }
 
 test "the other figure is met where their trail ends" {
   set_time_limit(120s)
-  tab = reach_the_keys(["cup", "record", "fire", "cat"])
+  denied = ["cup", "record", "fire", "cat"]
+  tab = open_tab("/")
+  reach_the_search(tab, denying: denied)
+  tab.click("Search the record")
+  retrace(tab, denied)
   expect tab.has_text(css(".leaf"), "They’re on the landing, where you left them.")
 }
 
 test "face to face with them, you can still take it back, and own up to the keys" {
   set_time_limit(120s)
-  tab = reach_the_keys(["cup", "record", "fire", "bath"])
+  denied = ["cup", "record", "fire", "bath"]
+  tab = open_tab("/")
+  reach_the_search(tab, denying: denied)
+  tab.click("Search the record")
+  retrace(tab, denied)
   say(tab, "record", "Take it back")
   tab.click("I played a record out loud")
   for _ in 0..7 { tab.click("← Earlier") }
@@ -73,7 +81,9 @@ test "face to face with them, you can still take it back, and own up to the keys
 
 test "whichever kind of move brings you to an ending, you get to read it" {
   set_time_limit(120s)
-  tab = reach_the_keys(["cup", "fire", "bath"])
+  tab = open_tab("/")
+  reach_the_search(tab, denying: ["cup", "fire", "bath"])
+  tab.click("Search the record")
   expect tab.texts(css("h2")) == ["Where You Left Them"]
   (thing, clicks, heading) = each(
     ("window", "Take it back, I opened the window", "Where You Left Them"),

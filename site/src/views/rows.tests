@@ -1,20 +1,12 @@
 import test_tabs { BrowserTab, css, open_blank_tab, open_tab }
 import ../player {
-  begin_again, expect_in_sight, finish, first_night, open_what_is_solid, retrace, row_of, say,
-  set_up, time_on,
+  begin_again, crossed_on, expect_in_sight, expect_in_sight_below_clues, finish, first_night,
+  muddled_order, open_what_is_solid, reach_the_search, retrace, row_of, rows_on, say, time_on,
+  true_order, upstairs,
 }
 import ../saves { open_with_save }
 
 with test_tabs
-
-const upstairs = "stairs cat bath book mirror window"
-const as_set_up = "coat post fire record cup fern tap chair {upstairs}"
-const true_order = "coat post fern cup record tap chair fire {upstairs}"
-
-fn rows_on(tab: BrowserTab) -> Text {
-  tab.click("Workings")
-  tab.texts(css(".entry b")).join(" ")
-}
 
 fn carry(tab: BrowserTab, thing: Str, direction: Str, places: Int) {
   tab.press_in(row_of(thing, ".sortable-handle"), "space")
@@ -26,8 +18,8 @@ test "there's a row for each thing that's told or disowned, with what you've rea
   set_time_limit(120s)
   tab = open_tab("/")
   expect rows_on(tab) == "" and time_on(tab) == "8:00"
-  set_up(tab)
-  expect rows_on(tab) == as_set_up and time_on(tab) == "8:00"
+  reach_the_search(tab, order: muddled_order, opens_drawers: false)
+  expect rows_on(tab) == muddled_order and time_on(tab) == "8:00"
   expect tab.texts(row_of("cup", "p"))
     == ["cup Theirs kitchen, 4 minutes", "soil on it, sugar on the hands"]
   expect tab.texts(row_of("coat", "p"))
@@ -41,7 +33,7 @@ test "there's a row for each thing that's told or disowned, with what you've rea
 test "their rows are moved here, and yours follow your story" {
   set_time_limit(120s)
   tab = open_tab("/")
-  set_up(tab)
+  reach_the_search(tab, order: muddled_order, opens_drawers: false)
   tab.click("Workings")
   expect tab.is_visible("Move the cup’s row") and not tab.is_visible("Move the coat’s row")
   words = css(".caption, .leaf :is(.hint, .entry)")
@@ -73,10 +65,10 @@ test "their rows can be dragged past yours, and yours can't be dragged" {
   set_time_limit(120s)
   tab = open_tab("/")
   tab.resize(1280, 800)
-  set_up(tab)
+  reach_the_search(tab, order: muddled_order, opens_drawers: false)
   tab.click("Workings")
   tab.drag(row_of("post", "b"), row_of("coat", "b"))
-  expect rows_on(tab) == as_set_up
+  expect rows_on(tab) == muddled_order
   tab.drag("Move the cup’s row", row_of("coat", "b"))
   expect rows_on(tab).starts_with("cup coat post fire record fern")
 }
@@ -100,16 +92,14 @@ test "the four clues are in sight with the first row, and with the last" {
   tab = open_tab("/")
   tab.resize(each(1280, 390), 800)
   tab.set_reduced_motion(true)
-  set_up(tab)
-  open_what_is_solid(tab)
+  reach_the_search(tab, order: muddled_order)
   tab.click("Workings")
   for thing in ["coat", "window"] {
-    expect_in_sight(tab, row_of(thing), 800)
+    expect_in_sight_below_clues(tab, row_of(thing), 800)
     for clue in 1..=4 {
       expect_in_sight(tab, css(".pinned li:nth-child({clue})"), 800)
     }
 
-    expect not tab.bounding_box(row_of(thing)).overlaps(tab.bounding_box(css(".pinned")))
     for part in ["html", "[role=tablist]", ".workings"] {
       expect not tab.overflows_horizontally(css(part))
     }
@@ -121,7 +111,7 @@ test "the four clues are in sight with the first row, and with the last" {
 test "a crossed-out place can't be searched from anywhere, and pencilling changes nothing else" {
   set_time_limit(240s)
   tab = open_tab("/")
-  set_up(tab)
+  reach_the_search(tab, order: muddled_order, opens_drawers: false)
   tab.click("Workings")
   caption = tab.texts(css(".caption"))
   tab.click("Cross out the record")
@@ -140,8 +130,7 @@ test "a crossed-out place can't be searched from anywhere, and pencilling change
   say(tab, "record", "Take it back")
   tab.click("That wasn’t me")
   tab.click("Go over your workings")
-  expect tab.texts(css(".crossed-out b")).join(" ")
-    == "coat post fire cup fern tap chair {upstairs} record"
+  expect crossed_on(tab) == "coat post fire cup fern tap chair {upstairs} record"
   tab.click("Restore the record")
   tab.click("Search the record")
   expect tab.texts(css("h2")) == ["The keys were here."]
@@ -159,7 +148,7 @@ test "a crossed-out place can't be searched from anywhere, and pencilling change
 test "a place that was searched in vain says so, and doesn't look like one that's crossed out" {
   set_time_limit(120s)
   tab = open_tab("/")
-  set_up(tab)
+  reach_the_search(tab, order: muddled_order, opens_drawers: false)
   tab.click("Workings")
   tab.click("Cross out the cat")
   tab.click("Search the fern")
@@ -204,7 +193,7 @@ const from_before_the_clock = [
 test "a save from before the clock has its ending, its rows and its empty searches" {
   set_time_limit(120s)
   tab = open_with_save(from_before_the_clock)
-  expect rows_on(tab) == as_set_up and tab.count(css(".crossed-out, .damage")) == 0
+  expect rows_on(tab) == muddled_order and tab.count(css(".crossed-out, .damage")) == 0
   tab.click("The keys")
   expect tab.texts(css("h2")) == ["Still Warm"] and time_on(tab) == "8:05"
   expect tab.has_text(css(".setting-off"), "You leave at 8:05, just in time.")
@@ -224,8 +213,7 @@ test "in a small window, a row that you carry or tab to stays clear of the clues
   expect tab.texts(css(".entry b")).last() == "cup"
   for (key, presses) in [("space", 1), ("up", 10), ("space", 1), ("shift+tab", 4)] {
     for _ in 0..presses { tab.press(key) }
-    expect_in_sight(tab, css(".rows :focus"), height)
-    expect not tab.bounding_box(css(":focus")).overlaps(tab.bounding_box(css(".pinned")))
+    expect_in_sight_below_clues(tab, css(".rows :focus"), height)
   }
 }
 
@@ -235,7 +223,7 @@ test "putting a row down on another row's buttons doesn't press them" {
   tab.add_touch_screen()
   tab.resize(1280, 800)
   tab.visit("/")
-  set_up(tab)
+  reach_the_search(tab, order: muddled_order, opens_drawers: false)
   tab.click("Workings")
   tab.drag("Move the cup’s row", "Search the coat")
   tab.tap("Move the record’s row")

@@ -1,6 +1,8 @@
 // The button in the scene where the keys turn out to be theirs.
 import test_tabs { BrowserTab, css, open_tab }
-import ../player { expect_in_sight, finish, open_what_is_solid, retrace, set_up, tell, time_on }
+import ../player {
+  expect_in_sight_below_clues, finish, muddled_order, reach_the_search, retrace, time_on,
+}
 import ../saves { moves_telling, open_with_save, replace_save, save_in, save_of }
 import ../reader { varied_nights }
 import ../rules/game { Move }
@@ -13,17 +15,14 @@ const warning = "Their trail needn’t begin where the keys were."
 
 fn expect_row_in_sight(tab: BrowserTab, thing: Str, height: Int) {
   expect tab.texts(css("[role=tab][aria-selected=true]")) == ["Workings"]
-  row = css("[data-row={thing}]")
-  expect_in_sight(tab, row, height)
-  expect not tab.bounding_box(row).overlaps(tab.bounding_box(css(".pinned")))
+  expect_in_sight_below_clues(tab, css("[data-row={thing}]"), height)
 }
 
 test "one press or two opens the workings at a row of theirs, and changes nothing" {
   set_time_limit(240s)
   tab = open_tab("/")
   tab.resize(each(1280, 390), 800)
-  set_up(tab)
-  open_what_is_solid(tab)
+  reach_the_search(tab, order: muddled_order)
   tab.click("Search the record")
   expect tab.has_text(css(".leaf"), warning)
   saved = save_in(tab)
@@ -47,7 +46,7 @@ test "it's the same when their trail does begin where the keys were" {
   denied = ["record", "tap", "chair", "fire"]
   tab = open_tab("/")
   tab.resize(1280, 800)
-  tell(tab, 14, denying: denied)
+  reach_the_search(tab, denying: denied)
   tab.click("Search the record")
   expect tab.has_text(css(".leaf"), warning)
   tab.click("Work out their trail")
@@ -64,9 +63,8 @@ test "from the search to the meeting, no button that leads on chooses a place fo
   mystery = Mystery(seed)
   trail = mystery.night.order.map(thing => Move.follow(mystery.night.act(thing)))
   onward = [Move.search(mystery.hiding_place)] + trail
-  tab = open_with_save(save_of([
-    (seed, moves_telling(seed, Thing.all) + onward[..each(0, 1, 2, 14, 15)]),
-  ]))
+  moves = moves_telling(seed, Thing.all) + onward[..each(0, 1, 2, 14, 15)]
+  tab = open_with_save(save_of([(seed, moves)]))
   saved = save_in(tab)
   for leaf in ["Your story", "The keys", "Workings"] {
     tab.click(leaf)
