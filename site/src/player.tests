@@ -18,6 +18,12 @@ pub const first_night = [
   ("window", "opened the window"),
 ]
 
+// The first night's clues.
+pub const timer = "They’re with a thing that took 3 or 4 minutes."
+pub const tape = "They’re still jingling after the coat."
+pub const note = "They aren’t in the kitchen."
+pub const diary = "They were put down before anyone got to the fire."
+
 pub const upstairs = "stairs cat bath book mirror window"
 pub const true_order = "coat post fern cup record tap chair fire {upstairs}"
 
@@ -100,6 +106,14 @@ pub fn rows_on(tab: BrowserTab) -> Text {
 }
 
 pub fn crossed_on(tab: BrowserTab) -> Text { tab.texts(css(".crossed-out b")).join(" ") }
+
+pub fn report_on(tab: BrowserTab) -> Text { tab.texts(css(".pinned [role=status]"))[0] }
+
+// Returns the line that says how many rows it crossed out.
+pub fn press_clue(tab: BrowserTab, clue: Str) -> Text {
+  tab.click(clue)
+  report_on(tab)
+}
 
 pub fn time_on(tab: BrowserTab) -> Text { tab.texts(css(".clock time"))[0] }
 

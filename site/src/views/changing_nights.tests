@@ -1,7 +1,7 @@
 // Nothing that's begun on one night may change another.
 import test_tabs { BrowserTab, css, open_tab, wait }
 import ../player { muddled_order, reach_the_search }
-import ../saves { moves_telling, open_with_save, save_in, save_of }
+import ../save_helpers { moves_telling, open_with_save, save_in, save_of }
 import ../rules/house { Thing }
 import ../rules/night { Seed }
 

@@ -82,23 +82,6 @@ test "the clock stops at noon, and the ending is the same" {
   finish(tab, "12:00 noon, 235 minutes late.")
 }
 
-test "“How to play” explains the workings and the prices" {
-  tab = open_tab("/")
-  say(tab, "coat", "That wasn’t me")
-  tab.click("Your story")
-  tab.click("How to play")
-  for words in [
-    "Workings has a row for each thing",
-    "can’t be searched until you restore it",
-    "Leave by 8:05.",
-    "An empty search takes 5 minutes.",
-    "retrace their steps, each wrong guess takes 1 minute.",
-    "Only “Begin again” gives time back",
-  ] {
-    expect tab.has_text(css("details"), words)
-  }
-}
-
 test "a double click on a choice is two guesses" {
   set_time_limit(120s)
   tab = open_tab("/")

@@ -1,23 +1,11 @@
-import test_tabs { BrowserTab, css, open_tab }
+import test_tabs { css, open_tab }
 import ../player {
-  begin_again, crossed_on, expect_in_sight, expect_in_sight_below_clues, finish, muddled_order,
-  open_what_is_solid, reach_the_search, retrace, rows_on, say, time_on, true_order, upstairs,
+  begin_again, crossed_on, diary, expect_in_sight, expect_in_sight_below_clues, finish,
+  muddled_order, note, open_what_is_solid, press_clue, reach_the_search, report_on, retrace,
+  rows_on, say, tape, time_on, timer, true_order, upstairs,
 }
 
 with test_tabs
-
-// The first night's clues.
-const timer = "They’re with a thing that took 3 or 4 minutes."
-const tape = "They’re still jingling after the coat."
-const note = "They aren’t in the kitchen."
-const diary = "They were put down before anyone got to the fire."
-
-fn report_on(tab: BrowserTab) -> Text { tab.texts(css(".pinned [role=status]"))[0] }
-
-fn press(tab: BrowserTab, clue: Str) -> Text {
-  tab.click(clue)
-  report_on(tab)
-}
 
 test "four presses leave just the record, and a reload keeps the crosses" {
   set_time_limit(120s)
@@ -26,12 +14,12 @@ test "four presses leave just the record, and a reload keeps the crosses" {
   tab.click("Workings")
   expect tab.texts(css(".pinned h3")) == ["Press a clue to cross out what it rules out"]
   expect report_on(tab) == "“Before” and “after” go by the order of the rows."
-  expect press(tab, timer) == "8 rows newly crossed out by the egg timer."
+  expect press_clue(tab, timer) == "8 rows newly crossed out by the egg timer."
   expect crossed_on(tab) == "coat post fern tap stairs cat mirror window"
-  expect press(tab, note) == "2 rows newly crossed out by the note."
-  expect press(tab, tape) == "No rows newly crossed out, from the coat up."
+  expect press_clue(tab, note) == "2 rows newly crossed out by the note."
+  expect press_clue(tab, tape) == "No rows newly crossed out, from the coat up."
   expect crossed_on(tab) == "coat post fern cup tap chair stairs cat mirror window"
-  expect press(tab, diary) == "3 rows newly crossed out, from the fire down."
+  expect press_clue(tab, diary) == "3 rows newly crossed out, from the fire down."
   for _ in 0..2 {
     expect crossed_on(tab) == "coat post fern cup tap chair fire {upstairs}"
     expect rows_on(tab) == true_order
@@ -49,13 +37,13 @@ test "a press only adds crosses, on searched rows too, and each is restored from
   tab.click("Search the tap")
   tab.click("Cross out the record")
   for count in ["3", "No"] {
-    expect press(tab, note) == "{count} rows newly crossed out by the note."
+    expect press_clue(tab, note) == "{count} rows newly crossed out by the note."
     expect crossed_on(tab) == "cup record tap chair"
     expect tab.texts(css("[data-row=tap] .look")) == ["Searched in vain"]
   }
 
   tab.click("Restore the chair")
-  expect press(tab, note) == "1 row newly crossed out by the note." and time_on(tab) == "8:05"
+  expect press_clue(tab, note) == "1 row newly crossed out by the note." and time_on(tab) == "8:05"
   for clue in [timer, tape, diary] { tab.click(clue) }
   expect tab.has_text(css(".caption"), "Restore something")
   tab.click("Restore the record")
@@ -73,12 +61,12 @@ test "a row that joins later isn't crossed out until the clue is pressed again" 
   tab.click("Pull open the kitchen drawer")
   tab.click("Workings")
   expect tab.texts(css(".pinned button")) == [timer]
-  expect press(tab, timer) == "3 rows newly crossed out by the egg timer."
+  expect press_clue(tab, timer) == "3 rows newly crossed out by the egg timer."
   tab.click("Pull open the front room door")
   say(tab, "fern", "I walked into the fern")
   tab.click("Workings")
   expect crossed_on(tab) == "coat post tap"
-  expect press(tab, timer) == "1 row newly crossed out by the egg timer."
+  expect press_clue(tab, timer) == "1 row newly crossed out by the egg timer."
   expect crossed_on(tab) == "coat post tap fern"
 }
 
@@ -140,7 +128,7 @@ test "a press keeps your place, with the clues and its report in sight" {
   last_row = css("[data-row=window]")
   tab.scroll_by(css("[data-row=coat]"), 0.0, 2000.0)
   place = tab.bounding_box(last_row).y
-  expect press(tab, diary) == "7 rows newly crossed out, from the fire down."
+  expect press_clue(tab, diary) == "7 rows newly crossed out, from the fire down."
   expect_in_sight_below_clues(tab, last_row, 800)
   for target in [css(".outcome"), timer, tape, note, diary] { expect_in_sight(tab, target, 800) }
   for part in ["html", ".leaf", ".workings"] { expect not tab.overflows_horizontally(css(part)) }
@@ -156,34 +144,12 @@ test "with the rows in a wrong order, a press goes by them, and gives nothing aw
   tab = open_tab("/")
   reach_the_search(tab, order: muddled_order)
   tab.click("Workings")
-  expect press(tab, diary) == "12 rows newly crossed out, from the fire down."
+  expect press_clue(tab, diary) == "12 rows newly crossed out, from the fire down."
   expect crossed_on(tab) == "fire record cup fern tap chair {upstairs}"
   tab.click("Restore the record")
   tab.click("Search the record")
   finish(tab, "8:00, early.")
   say(tab, "coat", "Take it back")
   tab.click("Workings")
-  expect press(tab, tape) == "No rows newly crossed out: the coat has no row."
-}
-
-test "presses in two tabs add up" {
-  set_time_limit(120s)
-  tab = open_tab("/?night=1")
-  reach_the_search(tab)
-  tab.click("Workings")
-  other = open_tab("/?night=1")
-  other.click("Workings")
-  tab.click(note)
-  expect press(other, timer) == "7 rows newly crossed out by the egg timer."
-  expect crossed_on(tab) == "coat post fern cup tap chair stairs cat mirror window"
-}
-
-test "“How to play” explains pressing a clue" {
-  tab = open_tab("/")
-  say(tab, "coat", "That wasn’t me")
-  tab.click("Your story")
-  tab.click("How to play")
-  for words in ["Press a clue", "every row above it", "every row below it", "never restores"] {
-    expect tab.has_text(css("details"), words)
-  }
+  expect press_clue(tab, tape) == "No rows newly crossed out: the coat has no row."
 }

@@ -1,10 +1,8 @@
 import test_tabs { BrowserTab, css, open_blank_tab, open_tab }
 import ../player {
-  begin_again, crossed_on, expect_in_sight, expect_in_sight_below_clues, finish, first_night,
-  muddled_order, open_what_is_solid, reach_the_search, retrace, row_of, rows_on, say, time_on,
-  true_order, upstairs,
+  crossed_on, expect_in_sight, expect_in_sight_below_clues, finish, first_night, muddled_order,
+  reach_the_search, retrace, row_of, rows_on, say, time_on, true_order, upstairs,
 }
-import ../saves { open_with_save }
 
 with test_tabs
 
@@ -159,53 +157,15 @@ test "a place that was searched in vain says so, and doesn't look like one that'
   expect tab.texts(css(".places .crossed-out > *")) == ["cat", "crossed out"]
 }
 
-test "two tabs share a night's workings, and beginning again clears just that night's" {
-  set_time_limit(120s)
-  (tab, same, other) = (open_tab("/?night=1"), open_tab("/?night=1"), open_tab("/?night=6"))
-  for (player, thing) in [(tab, "coat"), (other, "post"), (same, "post")] {
-    say(player, thing, "That wasn’t me")
-    player.click("Workings")
-    player.click("Cross out the {thing}")
-  }
-
-  tab.reload()
-  expect rows_on(tab) == "coat post" and tab.count(css(".crossed-out")) == 2
-  begin_again(tab)
-  say(tab, "coat", "That wasn’t me")
-  expect rows_on(same) == "coat" and same.count(css(".crossed-out")) == 0
-  expect rows_on(other) == "post" and other.count(css(".crossed-out")) == 1
-}
-
-const from_before_the_clock = [
-  `{"latest":1,"moves":[[1,[{"recall":{"thing":"coat","way":"third"}},`,
-  `{"recall":{"thing":"post","way":"second"}},{"open":"front_room_door"},{"open":"kitchen_door"},`,
-  `{"disown":"fire"},{"disown":"record"},{"disown":"cup"},`,
-  `{"recall":{"thing":"fern","way":"second"}},{"recall":{"thing":"tap","way":"third"}},`,
-  `{"recall":{"thing":"chair","way":"second"}},{"open":"stair_gate"},`,
-  `{"recall":{"thing":"stairs","way":"second"}},{"recall":{"thing":"cat","way":"second"}},`,
-  `{"open":"bathroom_door"},{"recall":{"thing":"bath","way":"second"}},{"open":"bedroom_door"},`,
-  `{"recall":{"thing":"book","way":"second"}},{"recall":{"thing":"mirror","way":"second"}},`,
-  `{"recall":{"thing":"window","way":"first"}},{"search":"fern"},{"search":"record"},`,
-  `{"follow":{"thing":"cup","way":"first"}},{"follow":{"thing":"record","way":"first"}},`,
-  `{"follow":{"thing":"fire","way":"first"}},"ask"]]],"endings":["handed_back"]}`,
-].join("")
-
-test "a save from before the clock has its ending, its rows and its empty searches" {
-  set_time_limit(120s)
-  tab = open_with_save(from_before_the_clock)
-  expect rows_on(tab) == muddled_order and tab.count(css(".crossed-out, .damage")) == 0
-  tab.click("The keys")
-  expect tab.texts(css("h2")) == ["Still Warm"] and time_on(tab) == "8:05"
-  expect tab.has_text(css(".setting-off"), "You leave at 8:05, just in time.")
-}
-
 test "in a small window, a row that you carry or tab to stays clear of the clues" {
   set_time_limit(240s)
   (width, height) = each((360, 640), (844, 390), (1024, 620))
-  tab = open_with_save(from_before_the_clock)
+  tab = open_tab("/")
   tab.resize(width, height)
   tab.set_reduced_motion(true)
-  open_what_is_solid(tab)
+  reach_the_search(tab, order: muddled_order)
+  for thing in ["fern", "record"] { tab.click("Search the {thing}") }
+  finish(tab, "8:05, just in time.")
   tab.click("Workings")
   expect not tab.overflows_horizontally(css("html"))
   expect not tab.overflows_horizontally(css("[role=tablist]"))

@@ -3,7 +3,7 @@ import test_tabs { BrowserTab, css, open_tab }
 import ../player {
   expect_in_sight_below_clues, finish, muddled_order, reach_the_search, retrace, time_on,
 }
-import ../saves { moves_telling, open_with_save, replace_save, save_in, save_of }
+import ../save_helpers { moves_telling, open_with_save, replace_save, save_in, save_of }
 import ../reader { varied_nights }
 import ../rules/game { Move }
 import ../rules/house { Thing }

@@ -1,6 +1,6 @@
 // Helpers for page tests that write a save, or read one back.
 import json
-import test_tabs { BrowserTab, open_blank_tab }
+import test_tabs { BrowserTab, css, open_blank_tab }
 import ./rules/game { Move }
 import ./rules/house { Thing }
 import ./rules/latch { Latch }
@@ -41,4 +41,17 @@ pub fn moves_telling(seed: Seed, denied: [Thing]) -> List<Move> {
     said: Move = if denied.has(thing) { :disown(thing) } else { :recall(night.act(thing)) }
     [said] + Latch.all.map(latch => Move.open(latch))
   })
+}
+
+pub const damage_notice = "Some of your saved game couldn’t be read, and has been left out."
+
+pub const two_nights = `{"latest":1,"moves":[[1,[{"recall":{"thing":"coat","way":"third"}},`
+  + `{"disown":"post"}]],[6,[{"disown":"coat"},{"disown":"post"}]]],"endings":["lodger"]}`
+
+// The page has the moves of `two_nights`.
+pub fn expect_both_nights(tab: BrowserTab) {
+  tab.visit("/?night=1")
+  expect tab.texts(css(".totals span")) == ["You", "1 of 22 minutes", "Not you", "2 minutes"]
+  tab.visit("/?night=6")
+  expect tab.texts(css(".lane.theirs b")) == ["coat", "post"] and tab.is_visible("3 minutes")
 }
