@@ -1,6 +1,6 @@
 // Going from night to night.
 import test_tabs { css, open_tab }
-import ./player { say, tell }
+import ./player { leaf_on, say, tell }
 
 with test_tabs
 
@@ -30,4 +30,17 @@ test "a night that doesn't exist gives way to the one that was last played" {
   tab.click("Look at the post")
   expect tab.is_visible("Choose from 1 to 9999.") and tab.value("Night no.") == wrong
   expect tab.address() == "/?night=7"
+}
+
+test "a typed night may have spaces and zeros, opens at its story, and isn't saved by a visit" {
+  tab = open_tab("/?night=1")
+  tab.click("Workings")
+  expect tab.is_visible("Nothing yet. Each thing that you tell or disown gets a row here.")
+  tab.type("Night no.", " 007 ")
+  tab.click("Go")
+  expect tab.address() == "/?night=7" and tab.value("Night no.") == "7"
+  expect leaf_on(tab) == "Your story" and tab.is_visible("0 of 21 minutes")
+  expect tab.stored_keys(:local).is_empty()
+  tab.visit("/")
+  expect tab.address() == "/?night=1"
 }

@@ -1,8 +1,12 @@
 // What the page does with a save that it can't read whole.
-import test_tabs { css, open_tab }
-import ./player { begin_again, finish, lose_the_keys_to_them, retrace, say, tell }
+import test_tabs { BrowserTab, css, open_tab }
+import ./player {
+  begin_again, crossed_on, finish, lose_the_keys_to_them, muddled_order, note, press_clue,
+  reach_the_search, retrace, say, tape, tell,
+}
 import ./save_helpers {
-  damage_notice, expect_both_nights, open_with_save, save_in, set_aside_in, two_nights,
+  damage_notice, expect_both_nights, open_with_save, replace_save, save_in, set_aside_in,
+  two_nights,
 }
 
 with test_tabs
@@ -122,4 +126,62 @@ test "a save that lacks a part, or has a strange one, keeps its nights and shows
   say(tab, "post", "That wasn’t me")
   expect not tab.is_visible(damage_notice)
   expect set_aside_in(tab) == if text == sound { none } else { some(text) }
+}
+
+fn expect_not_yet_mended(tab: BrowserTab, damaged: Str) {
+  expect tab.is_visible(damage_notice) and save_in(tab) == damaged and set_aside_in(tab) is none
+}
+
+test "a move that changes nothing doesn't mend the save, and nor does canceling “Begin again”" {
+  damaged = `{"latest":1,"moves":[[1,[{"disown":"coat"},{"disown":"hat"}]]],"endings":[]}`
+  tab = open_with_save(damaged)
+  say(tab, "coat", "That wasn’t me")
+  expect_not_yet_mended(tab, damaged)
+  tab.click("Begin again")
+  expect tab.is_visible("Forget night 1?")
+  tab.click("Cancel")
+  expect_not_yet_mended(tab, damaged)
+  tab.click("Take it back")
+  expect not tab.is_visible(damage_notice) and set_aside_in(tab) == damaged
+  expect save_in(tab)
+    == `{"latest":1,"moves":[[1,[{"disown":"coat"},{"take_back":"coat"}]]],"endings":[]}`
+}
+
+test "pressing a clue mends the save only if it crosses something out" {
+  set_time_limit(120s)
+  tab = open_tab("/")
+  reach_the_search(tab, order: muddled_order)
+  tab.click("Workings")
+  tab.click(note)
+  damaged = save_in(tab).replace(`"endings":[]`, `"endings":["hat"]`)
+  replace_save(tab, damaged)
+  tab.reload()
+  tab.click("Workings")
+  expect press_clue(tab, note) == "No rows newly crossed out by the note."
+  expect_not_yet_mended(tab, damaged)
+  expect press_clue(tab, tape) == "1 row newly crossed out, from the coat up."
+  expect not tab.is_visible(damage_notice) and set_aside_in(tab) == damaged
+  expect crossed_on(tab) == "coat cup tap chair"
+}
+
+test "a save that's cut short opens at its latest night, with the moves that are whole" {
+  tab = open_with_save(
+    `{"latest":6,"moves":[[1,[{"disown":"coat"},"ask",{"disown":"post"}]],`
+      + `[6,[{"disown":"post"},{"disown":"co`
+  )
+
+  expect tab.address() == "/?night=6" and tab.is_visible(damage_notice)
+  expect tab.texts(css(".lane.theirs b")) == ["post"]
+  tab.visit("/?night=1")
+  expect tab.texts(css(".totals .theirs span")) == ["Not you", "3 minutes"]
+}
+
+test "a save that has its moves twice shows the line, and keeps the first" {
+  tab = open_with_save(
+    `{"latest":1,"moves":[[1,[{"disown":"coat"},{"disown":"post"}]]],`
+      + `"moves":[],"endings":["lodger"]}`
+  )
+
+  expect tab.is_visible(damage_notice)
+  expect tab.texts(css(".totals .theirs span")) == ["Not you", "3 minutes"]
 }

@@ -115,6 +115,10 @@ pub fn press_clue(tab: BrowserTab, clue: Str) -> Text {
   report_on(tab)
 }
 
+pub fn leaf_on(tab: BrowserTab) -> Text {
+  tab.texts(css("[role=tab][aria-selected=true]")).join(" ")
+}
+
 pub fn time_on(tab: BrowserTab) -> Text { tab.texts(css(".clock time"))[0] }
 
 // It's wholly inside the window and the part of the leaf that shows, and clear of the picture and

@@ -1,7 +1,7 @@
 import test_tabs { css, open_tab }
 import ../player {
-  begin_again, finish, first_night, lose_the_keys_to_them, muddled_order, reach_the_search, say,
-  time_on,
+  begin_again, finish, first_night, lose_the_keys_to_them, muddled_order, reach_the_search, retrace,
+  say, time_on,
 }
 
 with test_tabs
@@ -90,4 +90,22 @@ test "a double click on a choice is two guesses" {
   tab.click("Look at the record")
   tab.double_click("They hunted for one song")
   expect time_on(tab) == "8:02"
+}
+
+test "the clock is marked late from 8:06, and the title is in register only once you've asked" {
+  set_time_limit(120s)
+  tab = open_tab("/")
+  reach_the_search(tab, order: muddled_order)
+  tab.click("Search the coat")
+  expect time_on(tab) == "8:05" and tab.count(css(".clock.late")) == 0
+  tab.click("Search the record")
+  say(tab, "fire", "They got the fire going")
+  expect time_on(tab) == "8:06" and tab.count(css(".clock.late")) == 1
+  retrace(tab, ["cup", "record", "fire"])
+  expect tab.texts(css("h2")) == ["Oh. Hello."] and tab.count(css("h1.in-register")) == 0
+  expect tab.texts(css(".caption p")) == ["The footprints stop here. Someone is standing in them."]
+  tab.click("Ask them for the keys")
+  expect tab.count(css("h1.in-register")) == 1
+  expect tab.has_text(css(".setting-off"), "You leave at 8:06, 1 minute late.")
+  expect tab.is_visible("You kept 22 minutes, gave away 11, and looked in 2 places.")
 }

@@ -1,6 +1,6 @@
 // Following the other figure, once they turn out to have the keys.
 import test_tabs { css, open_tab }
-import ../player { lose_the_keys_to_them, reach_the_search, retrace, say }
+import ../player { lose_the_keys_to_them, muddled_order, reach_the_search, retrace, say, time_on }
 
 with test_tabs
 
@@ -54,4 +54,23 @@ test "a change of denials starts the retracing over, even if it's undone" {
   expect tab.has_text(css(".caption"), "which came first?") and tab.count(css(".strip .step")) == 0
   retrace(tab, ["cup"])
   expect tab.is_visible("They made tea and forgot it. And then?")
+}
+
+test "a retraced step keeps its verdict, and a wrong guess's goes when you look away" {
+  set_time_limit(120s)
+  tab = open_tab("/")
+  reach_the_search(tab, order: muddled_order)
+  tab.click("Search the record")
+  retrace(tab, ["cup"])
+  say(tab, "record", "They hunted for one song")
+  expect tab.texts(css(".verdict"))
+    == ["They were here next, but that would have left it some other way."]
+  expect time_on(tab) == "8:01"
+  tab.click("Look at the cup")
+  expect tab.texts(css(".verdict")) == ["Yes. It’s just how you would have done it."]
+  expect tab.texts(css(".choice:disabled"))
+    == ["They made tea for two", "They tried to tell the future"]
+  tab.click("Look at the record")
+  expect tab.texts(css(".verdict")).join("") == "" and tab.count(css(".choice:enabled")) == 3
+  expect time_on(tab) == "8:01"
 }

@@ -1,7 +1,7 @@
 // The button in the scene where the keys turn out to be theirs.
 import test_tabs { BrowserTab, css, open_tab }
 import ../player {
-  expect_in_sight_below_clues, finish, muddled_order, reach_the_search, retrace, time_on,
+  expect_in_sight_below_clues, finish, leaf_on, muddled_order, reach_the_search, retrace, time_on,
 }
 import ../save_helpers { moves_telling, open_with_save, replace_save, save_in, save_of }
 import ../reader { varied_nights }
@@ -14,7 +14,7 @@ with test_tabs
 const warning = "Their trail needn’t begin where the keys were."
 
 fn expect_row_in_sight(tab: BrowserTab, thing: Str, height: Int) {
-  expect tab.texts(css("[role=tab][aria-selected=true]")) == ["Workings"]
+  expect leaf_on(tab) == "Workings"
   expect_in_sight_below_clues(tab, css("[data-row={thing}]"), height)
 }
 
