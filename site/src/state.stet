@@ -15,7 +15,7 @@ import ./rules/shelf { Shelf }
 pub table Leaf | title: Str {
   story        | "Your story"
   close_up     | "Close up"
-  clues        | "The keys"
+  keys         | "The keys"
   workings     | "Workings"
 }
 
@@ -122,7 +122,7 @@ fn mend_the_save() {
 pub fn open(latch: Latch) {
   play(:open(latch))
   if latch.holds is none { return }
-  @leaf = :clues
+  @leaf = :keys
   Window.scroll_into_view(latch.name)
 }
 
@@ -131,7 +131,7 @@ pub fn search(thing: Thing) {
   play(:search(thing))
   if @phase != :searching { return show_scene() }
   if @leaf == :workings { return }
-  @leaf = :clues
+  @leaf = :keys
   Window.scroll_into_view("search-report")
 }
 
@@ -142,7 +142,7 @@ pub fn follow(act: Act) {
 
 // A scene appears above the drawers, which may have been scrolled to.
 fn show_scene() {
-  @leaf = :clues
+  @leaf = :keys
   Window.scroll_into_view("scene")
 }
 

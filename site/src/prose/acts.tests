@@ -15,8 +15,9 @@ test "an act's evidence points to its own deed, and its memory is of that deed" 
   expect told.memory.contains(reading.echo)
 }
 
-// Evidence is read straight after its scene. Only the coat's and the book's scenes end by calling
-// their own thing "it", so after any other, the word would point at the sugar, the seat or the jar.
+// Evidence is read straight after its thing's description. Only the coat's and the book's end by
+// calling their own thing "it", so after any other, the word would point at the sugar, the seat or
+// the jar.
 test "evidence doesn't begin with an \"It\" that points at something else" {
   act = Act { thing: each(Thing.all), way: each(Way.all) }
   expect act.thing is :coat | :book or not telling(act).evidence.starts_with("It")

@@ -4,8 +4,8 @@ import ../rules/house { Act, Thing }
 import ./acts { telling }
 import ./things { residue }
 
-// The time, given how many minutes it is until midnight.
-pub fn clock(minutes_left: Int) -> Text { "11:{60 - minutes_left}" }
+// `minutes_left` is how long it was until midnight.
+pub fn time_last_night(minutes_left: Int) -> Text { "11:{60 - minutes_left}" }
 
 pub fn tally(game: Game) -> Text {
   (told, allowed) = (game.account.your_minutes(), game.mystery.night.minutes)

@@ -2,8 +2,8 @@
 import ../rules/house { Thing }
 import ../rules/night { Night }
 
-// Each scene has to mention what comes off on the hands, since that's how the order is worked out.
-pub fn scene(thing: Thing) -> Str {
+// Each has to mention what comes off on the hands, since that's how the order is worked out.
+pub fn description(thing: Thing) -> Str {
   match thing {
     :coat => "Your good coat, the one that sheds. Nobody touches it without coming away woolly."
     :post => "Three days’ post. The stamps have come unstuck in the wet, and cling to any finger."

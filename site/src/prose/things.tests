@@ -3,10 +3,10 @@ import ../reader { sources_of }
 expect mark_sentence(Night(1), :coat) == "On the collar, a handprint of plain rain."
 expect mark_sentence(Night(1), :record) == "On the lid, a crust of sugar."
 
-test "a mark shares a word with the scene that it came from, and with no other" {
+test "a mark shares a word with the description that it came from, and with no other" {
   source = each(Thing.all)
   expect sources_of(mark(source)) == [source]
-  expect sources_of(scene(source)) == [source]
+  expect sources_of(description(source)) == [source]
 }
 
 test "what the caption says is on your hands is the mark to look for" {

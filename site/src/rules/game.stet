@@ -254,15 +254,15 @@ pub fn Game.play(edit self, move: Move) {
   match move {
     :recall(act) => if @can_enter(act.thing.room) {
       account.recall(act)
-      @workings.note(act.thing, @account, account)
+      @workings.update_row(act.thing, @account, account)
     }
     :disown(thing) => if @can_enter(thing.room) {
       account.disown(thing)
-      @workings.note(thing, @account, account)
+      @workings.update_row(thing, @account, account)
     }
     :take_back(thing) => {
       account.take_back(thing)
-      @workings.note(thing, @account, account)
+      @workings.update_row(thing, @account, account)
     }
     :reorder(thing, to) => {
       account.reorder(thing, to)

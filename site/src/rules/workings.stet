@@ -21,7 +21,7 @@ spec fn yours_among(rows: [Thing], account: Account) -> [Thing] {
 }
 
 // Brings the rows up to date, after you've told, disowned or taken back this thing.
-pub fn Workings.note(edit self, thing: Thing, before: Account, after: Account) {
+pub fn Workings.update_row(edit self, thing: Thing, before: Account, after: Account) {
   proved require @agree_with(before) and after.differs_just_in(thing, before)
   claim @agree_with(after) and identical(@crossed_out, old @crossed_out)
   spec others = (old @rows).filter(row => row != thing)

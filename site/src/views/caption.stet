@@ -25,8 +25,8 @@ pub view Caption() {
       <button key={state.seed} class="press" on.click={state.open(latch)}>
         "Open the {latch.title}"
       </button>
-    } else if state.phase == :searching and state.leaf != :clues {
-      <button class="press" on.click={state.turn_to(:clues)}>"Go over the clues"</button>
+    } else if state.phase == :searching and state.leaf != :keys {
+      <button class="press" on.click={state.turn_to(:keys)}>"Go over the clues"</button>
     }
   </div>
 }

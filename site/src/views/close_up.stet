@@ -3,7 +3,7 @@ import ../art/plan { Area, close_up_of, picture_height, picture_width, thing_are
 import ../prose/acts { telling }
 import ../prose/hours { guess_price, search_price }
 import ../prose/remarks { stumble, tally, verdict }
-import ../prose/things { mark_sentence, scene }
+import ../prose/things { description, mark_sentence }
 import ../rules/house { Act, Thing, Way }
 import ../state
 import ./detail { Detail }
@@ -18,7 +18,7 @@ pub view CloseUp(thing: Thing) {
     <LookHere thing={thing}/>
   </div>
   <p class="evidence">
-    "{scene(thing)} {telling(state.night.act(thing)).evidence} "
+    "{description(thing)} {telling(state.night.act(thing)).evidence} "
     <b>{mark_sentence(state.night, thing)}</b>
   </p>
   <p class="tally"><span class="label">"You"</span> " " <span>{tally(state.game)}</span></p>

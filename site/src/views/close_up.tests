@@ -5,7 +5,7 @@ import ../rules/mystery { Mystery }
 
 with test_tabs
 
-test "a close-up gives the scene, the evidence, the mark and the minutes" {
+test "a close-up gives the description, the evidence, the mark and the minutes" {
   tab = open_tab("/")
   tab.click("Look at the post")
   expect tab.texts(css(".cost")) == ["2 minutes"]

@@ -3,9 +3,9 @@ import widgets/tabs
 import ../state { Leaf }
 import ./clock { MorningClock }
 import ./close_up { CloseUp }
-import ./clues { Clues }
-import ./rows { Rows }
+import ./keys { Keys }
 import ./story { Story }
+import ./workings { Workings }
 
 pub view Notebook() {
   <aside class="notebook">
@@ -23,8 +23,8 @@ pub view Notebook() {
       match state.leaf {
         :story => <Story/>
         :close_up => <CloseUp thing={state.examined} key={state.examined}/>
-        :clues => <Clues/>
-        :workings => <Rows/>
+        :keys => <Keys/>
+        :workings => <Workings/>
       }
     </tabs.Panel>
   </aside>

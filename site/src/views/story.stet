@@ -1,7 +1,7 @@
 // The night so far, in your own words.
 import ../prose/acts { telling }
 import ../prose/hours { deadline, guess_price, search_price }
-import ../prose/remarks { clock }
+import ../prose/remarks { time_last_night }
 import ../rules/house { whole_night }
 import ../state
 
@@ -17,7 +17,7 @@ view Opening() {
   <h2>"It’s eight in the morning, and your car keys aren’t on their hook."</h2>
   <p>
     "You must leave by {deadline}. Last night you drove back from the airport in the rain. "
-    "You came in at {clock(state.night.minutes)}, and you were asleep by midnight. "
+    "You came in at {time_last_night(state.night.minutes)}, and you were asleep by midnight. "
     "That’s {state.night.minutes} minutes. The house seems to remember {whole_night}."
   </p>
   <Inks/>

@@ -1,6 +1,6 @@
 // The minutes between coming in and midnight, and whose they are.
 import extra/sortable { Sortable }
-import ../prose/remarks { clock, tally }
+import ../prose/remarks { tally, time_last_night }
 import ../rules/house { Thing, whole_night }
 import ../state
 
@@ -30,7 +30,7 @@ view Ruler() {
     for left in reverse 1..=minutes {
       is_labelled = left == minutes or left % 5 == 0 and left < minutes - 1
       <span class="tick label">
-        if is_labelled { <time>{clock(left)}</time> }
+        if is_labelled { <time>{time_last_night(left)}</time> }
       </span>
     }
     <span class="asleep label">"Midnight"</span>

@@ -1,4 +1,5 @@
-// The workings. Nothing here may depend on whether the player is right.
+// The leaf "Workings": the clues that you press, above the rows. Nothing here may depend on whether
+// the player is right.
 import page
 import extra/sortable { Sortable }
 import ../prose/clues { crossing_report, meaning }
@@ -9,7 +10,7 @@ import ../rules/mystery { Clue }
 import ../rules/ruling_out { found_clues }
 import ../state
 
-pub view Rows() {
+pub view Workings() {
   <PinnedClues/>
   <div class="workings">
     if state.game.workings.rows.is_empty() {

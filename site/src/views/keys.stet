@@ -1,4 +1,4 @@
-// What's known about the keys.
+// The leaf "The keys": the scene if there is one, the four drawers, and the places to search.
 import ../prose/clues { discovery, meaning }
 import ../prose/finds { search_report }
 import ../prose/hours { search_price }
@@ -8,7 +8,7 @@ import ../rules/latch { Latch }
 import ../state
 import ./farewell { Farewell, Gone, Meeting }
 
-pub view Clues() {
+pub view Keys() {
   match state.phase {
     :remembering => {
       <p>
