@@ -15,8 +15,10 @@ pub fn open_with_save(text: Str) -> BrowserTab {
   tab
 }
 
-// An open page hears of this as it would of another tab's move.
-pub fn replace_save(tab: BrowserTab, text: Str) { tab.store(:local, "you-came-in", text) }
+// To an open page, this is another tab's doing.
+pub fn replace_save(tab: BrowserTab, text: Str, is_heard: Bool = true) {
+  tab.store(:local, "you-came-in", text, is_heard: is_heard)
+}
 
 pub fn save_in(tab: BrowserTab) -> Text {
   tab.stored(:local, "you-came-in") else panic("nothing was saved")
@@ -28,7 +30,7 @@ pub fn set_aside_in(tab: BrowserTab) -> Text? { tab.stored(:local, "you-came-in.
 pub fn save_of(nights: [(Seed, List<Move>)]) -> Text {
   var shelf = Shelf {}
   for (seed, moves) in nights {
-    for move in moves { shelf.record(seed, move, none) }
+    for move in moves { shelf.record(seed, move) }
   }
 
   json.encode(shelf)

@@ -3,7 +3,10 @@ import test_tabs { css, open_tab }
 import ./player {
   begin_again, crossed_on, note, press_clue, reach_the_search, rows_on, say, tell, timer,
 }
-import ./save_helpers { damage_notice, expect_both_nights, replace_save, two_nights }
+import ./save_helpers {
+  damage_notice, expect_both_nights, open_with_save, replace_save, save_in, set_aside_in,
+  two_nights,
+}
 
 with test_tabs
 
@@ -77,4 +80,13 @@ test "a save that's damaged while two tabs are open is salvaged in both" {
   }
 
   expect_both_nights(tab)
+}
+
+test "a change salvages the save first, even if its tab hasn't yet heard of the damage" {
+  tab = open_with_save(two_nights)
+  damaged = two_nights.replace(`"lodger"`, `"lodger","hat"`)
+  replace_save(tab, damaged, is_heard: false)
+  if each(true, false) { tab.click("Open the kitchen door") } else { begin_again(tab) }
+  expect set_aside_in(tab) == damaged
+  expect save_in(tab).ends_with(`[6,[{"disown":"coat"},{"disown":"post"}]]],"endings":["lodger"]}`)
 }

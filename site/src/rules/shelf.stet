@@ -11,19 +11,16 @@ Shelf is Json
 
 pub fn Shelf.moves_on(self, seed: Seed) -> List<Move> { @moves.get(seed) else [] }
 
-pub fn Shelf.record(edit self, seed: Seed, move: Move, reached: Ending?) {
+pub fn Shelf.record(edit self, seed: Seed, move: Move) {
   claim @latest == seed and @moves_on(seed) == old @moves_on(seed) + [move]
   claim every other: Int {
     other == seed or @moves.get(other) == (old @moves).get(other)
   }
 
-  claim every ending: Ending {
-    @endings.has(ending) == ((old @endings).has(ending) or reached == ending)
-  }
+  claim @endings == old @endings
 
   @latest = seed
   @moves.get_or_insert(seed, []).push(move)
-  if reached is some(ending) { @add_ending(ending) }
 }
 
 pub fn Shelf.add_ending(edit self, found: Ending) {

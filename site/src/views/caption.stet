@@ -1,4 +1,5 @@
 // What to try next, with a button for it where there can be one.
+import ../address
 import ../prose/prompts { prompt }
 import ../state
 
@@ -14,7 +15,7 @@ pub view Caption() {
       }
     </div>
     if state.phase == :asking {
-      <button key={state.seed} class="press" on.click={state.play(:ask)}>
+      <button key={address.seed} class="press" on.click={state.play(:ask)}>
         "Ask them for the keys"
       </button>
     } else if state.game.has_nowhere_to_search() {
@@ -22,7 +23,7 @@ pub view Caption() {
         <button class="press" on.click={state.turn_to(:workings)}>"Go over your workings"</button>
       }
     } else if state.phase is :remembering | :searching and state.openable.first() is some(latch) {
-      <button key={state.seed} class="press" on.click={state.open(latch)}>
+      <button key={address.seed} class="press" on.click={state.open(latch)}>
         "Open the {latch.title}"
       </button>
     } else if state.phase == :searching and state.leaf != :keys {

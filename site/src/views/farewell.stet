@@ -1,6 +1,8 @@
 // The last scenes, from the gap where the keys were to the drive away.
+import ../address
 import ../art/departure { Departure, MissingKeys }
 import ../art/plan { eye_level }
+import ../endings_found
 import ../prose/endings { last_words, reckoning, title }
 import ../prose/finds { search_report, whereabouts }
 import ../prose/hours { setting_off }
@@ -48,7 +50,7 @@ pub view Farewell(ending: Ending) {
   <p class="setting-off">{setting_off(state.game.time)}</p>
   <p class="reckoning">{reckoning(state.game)}</p>
   <footer>
-    <button class="press" on.click={state.visit_another()}>"Lose them again"</button>
-    <span class="label">"{state.endings_seen.size} of {Ending.all.size} endings found"</span>
+    <button class="press" on.click={address.visit_another()}>"Lose them again"</button>
+    <span class="label">"{endings_found.all.size} of {Ending.all.size} endings found"</span>
   </footer>
 }

@@ -2,7 +2,6 @@
 import ../prose/clues { discovery, meaning }
 import ../prose/finds { search_report }
 import ../prose/hours { search_price }
-import ../rules/ending { ending_of }
 import ../rules/house { Thing }
 import ../rules/latch { Latch }
 import ../state
@@ -19,7 +18,7 @@ pub view Keys() {
     :searching => {}
     :retracing => <Gone/>
     :asking => <Meeting/>
-    :found => if ending_of(state.game) is some(ending) { <Farewell ending={ending}/> }
+    :found => if state.ending is some(ending) { <Farewell ending={ending}/> }
   }
   <Drawers/>
   if state.phase == :searching { <Search/> }

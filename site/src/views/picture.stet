@@ -1,4 +1,5 @@
 // The whole house, with a button over everything that can be touched.
+import ../address
 import ../art/outside { Car, LastNight, Shell }
 import ../art/plan {
   Area, corner, picture_height, picture_width, room_height, thing_area, latch_area, room_width,
@@ -76,7 +77,7 @@ view ThingButton(thing: Thing) {
 
 view LatchButton(latch: Latch) {
   <Hotspot
-    key={state.seed}
+    key={address.seed}
     area={latch_area(latch)}
     class="latch"
     aria-label="Pull open the {latch.title}"

@@ -1,5 +1,6 @@
 // The minutes between coming in and midnight, and whose they are.
 import extra/sortable { Sortable }
+import ../address
 import ../prose/remarks { tally, time_last_night }
 import ../rules/house { Thing, whole_night }
 import ../state
@@ -41,7 +42,7 @@ view Ruler() {
 view YourLane() {
   <div class="lane yours">
     <Sortable
-      key={state.seed}
+      key={address.seed}
       class="story"
       items={state.account.story}
       id={act => act.thing}
