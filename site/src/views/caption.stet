@@ -1,5 +1,7 @@
 // What to try next, with a button for it where there can be one.
 import ../address
+import ../leaves
+import ../moves
 import ../prose/prompts { prompt }
 import ../state
 
@@ -15,19 +17,19 @@ pub view Caption() {
       }
     </div>
     if state.phase == :asking {
-      <button key={address.seed} class="press" on.click={state.play(:ask)}>
+      <button key={address.seed} class="press" on.click={moves.play(:ask)}>
         "Ask them for the keys"
       </button>
     } else if state.game.has_nowhere_to_search() {
-      if state.leaf != :workings {
-        <button class="press" on.click={state.turn_to(:workings)}>"Go over your workings"</button>
+      if leaves.current != :workings {
+        <button class="press" on.click={leaves.turn_to(:workings)}>"Go over your workings"</button>
       }
     } else if state.phase is :remembering | :searching and state.openable.first() is some(latch) {
-      <button key={address.seed} class="press" on.click={state.open(latch)}>
+      <button key={address.seed} class="press" on.click={moves.open(latch)}>
         "Open the {latch.title}"
       </button>
-    } else if state.phase == :searching and state.leaf != :keys {
-      <button class="press" on.click={state.turn_to(:keys)}>"Go over the clues"</button>
+    } else if state.phase == :searching and leaves.current != :keys {
+      <button class="press" on.click={leaves.turn_to(:keys)}>"Go over the clues"</button>
     }
   </div>
 }

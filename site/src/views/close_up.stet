@@ -1,5 +1,6 @@
 // One thing, its evidence, and what you can say about it.
 import ../art/plan { Area, close_up_of, picture_height, picture_width, thing_area }
+import ../moves
 import ../prose/acts { telling }
 import ../prose/hours { guess_price, search_price }
 import ../prose/remarks { stumble, tally, verdict }
@@ -33,7 +34,7 @@ pub view CloseUp(thing: Thing) {
     <button
       class="quiet"
       disabled={not state.account.mentions(thing)}
-      on.click={state.play(:take_back(thing))}
+      on.click={moves.play(:take_back(thing))}
     >
       "Take it back"
     </button>
@@ -44,7 +45,7 @@ pub view CloseUp(thing: Thing) {
 view LookHere(thing: Thing) {
   if state.game.can_search(thing) {
     <div class="look-here">
-      <button class="press" on.click={state.search(thing)}>"Look for the keys here"</button>
+      <button class="press" on.click={moves.search(thing)}>"Look for the keys here"</button>
       <p class="price">{search_price}</p>
     </div>
   } else if state.phase == :searching and state.game.is_crossed_out(thing) {
@@ -63,7 +64,7 @@ view Retrace(thing: Thing) {
 
   fn guess(act: Act) {
     @objection = stumble(state.game, act) else ""
-    state.follow(act)
+    moves.follow(act)
   }
 
   live step = state.game.retraced().first_where(act => act.thing == thing)
@@ -97,7 +98,7 @@ view Recollect(thing: Thing) {
         class="choice"
         class.adrift={fit != :in_register}
         aria-pressed={state.account.recollection(thing) == act}
-        on.click={state.play(:recall(act))}
+        on.click={moves.play(:recall(act))}
       >
         "I {telling(act).deed}"
       </button>
@@ -105,7 +106,7 @@ view Recollect(thing: Thing) {
     <button
       class="choice theirs"
       aria-pressed={fit == :disowned}
-      on.click={state.play(:disown(thing))}
+      on.click={moves.play(:disown(thing))}
     >
       "That wasn’t me"
     </button>
@@ -122,14 +123,14 @@ view Reorder(thing: Thing) {
   <button
     class="quiet earlier"
     disabled={position == 0}
-    on.click={state.play(:reorder(thing, position - 1))}
+    on.click={moves.play(:reorder(thing, position - 1))}
   >
     "← Earlier"
   </button>
   <button
     class="quiet"
     disabled={position == last}
-    on.click={state.play(:reorder(thing, position + 1))}
+    on.click={moves.play(:reorder(thing, position + 1))}
   >
     "Later →"
   </button>

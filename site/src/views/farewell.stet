@@ -3,6 +3,8 @@ import ../address
 import ../art/departure { Departure, MissingKeys }
 import ../art/plan { eye_level }
 import ../endings_found
+import ../leaves
+import ../moves
 import ../prose/endings { last_words, reckoning, title }
 import ../prose/finds { search_report, whereabouts }
 import ../prose/hours { setting_off }
@@ -22,7 +24,7 @@ pub view Gone() {
     "Visit each thing in yellow, in the order that the marks give, and say what they did there. "
     "Or find the minutes, and admit that it was you at the {place.name}."
   </p>
-  <button class="press" on.click={state.show_their_rows()}>"Work out their trail"</button>
+  <button class="press" on.click={leaves.show_their_rows()}>"Work out their trail"</button>
 }
 
 pub view Meeting() {
@@ -35,7 +37,7 @@ pub view Meeting() {
     "They’re made of {state.account.their_minutes()} minutes that you didn’t want, "
     "and they don’t seem to hold it against you."
   </p>
-  <button class="press" on.click={state.play(:ask)}>"“Have you seen my keys?”"</button>
+  <button class="press" on.click={moves.play(:ask)}>"“Have you seen my keys?”"</button>
 }
 
 pub view Farewell(ending: Ending) {

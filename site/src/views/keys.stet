@@ -1,4 +1,5 @@
 // The leaf "The keys": the scene if there is one, the four drawers, and the places to search.
+import ../moves
 import ../prose/clues { discovery, meaning }
 import ../prose/finds { search_report }
 import ../prose/hours { search_price }
@@ -45,7 +46,7 @@ view Place(thing: Thing) {
     aria-label="Search the {thing.name}"
     aria-describedby="why-not-{thing.name}"
     disabled={not state.game.can_search(thing)}
-    on.click={state.search(thing)}
+    on.click={moves.search(thing)}
   >
     <span>{thing.name}</span>
     <small id="why-not-{thing.name}">

@@ -1,5 +1,6 @@
 import widgets/dialog
 import ../address
+import ../moves
 import ../rules/night { last_seed, seed_from }
 import ../save
 import ../state
@@ -44,6 +45,6 @@ action confirm_forgetting() {
   detail = "The doors will shut, your story and workings will be blank, and it will be 8:00. "
     + "The night itself stays the same."
   if await dialog.confirm("Forget night {seed}?", detail: detail, accept: "Forget it") {
-    state.forget(seed)
+    moves.forget(seed)
   }
 }

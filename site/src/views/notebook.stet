@@ -1,6 +1,6 @@
 // The column beside the picture.
 import widgets/tabs
-import ../state { Leaf }
+import ../leaves { Leaf }
 import ./clock { MorningClock }
 import ./close_up { CloseUp }
 import ./keys { Keys }
@@ -13,16 +13,16 @@ pub view Notebook() {
       id="leaves"
       aria-label="Notebook"
       items={Leaf.all}
-      selected={state.leaf}
-      on.select={state.turn_to(value)}
+      selected={leaves.current}
+      on.select={leaves.turn_to(value)}
     >
       view label(leaf) { {leaf.title} }
     </tabs.Tabs>
     <MorningClock/>
     <tabs.Panel id="leaves" class="leaf">
-      match state.leaf {
+      match leaves.current {
         :story => <Story/>
-        :close_up => <CloseUp thing={state.examined} key={state.examined}/>
+        :close_up => <CloseUp thing={leaves.examined} key={leaves.examined}/>
         :keys => <Keys/>
         :workings => <Workings/>
       }

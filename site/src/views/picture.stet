@@ -4,6 +4,8 @@ import ../art/outside { Car, LastNight, Shell }
 import ../art/plan {
   Area, corner, picture_height, picture_width, room_height, thing_area, latch_area, room_width,
 }
+import ../leaves
+import ../moves
 import ../rules/house { Room, Thing }
 import ../rules/latch { Latch }
 import ../state
@@ -68,8 +70,8 @@ view ThingButton(thing: Thing) {
     area={Area { ..area, height: corner(thing.room).y + room_height + 18 - area.y }}
     class="thing is-{state.game.fit(thing).name}"
     aria-label="Look at the {thing.name}"
-    aria-pressed={state.leaf == :close_up and state.examined == thing}
-    on.click={state.examine(thing)}
+    aria-pressed={leaves.current == :close_up and leaves.examined == thing}
+    on.click={leaves.examine(thing)}
   >
     <span class="tag">{thing.name}</span>
   </Hotspot>
@@ -81,7 +83,7 @@ view LatchButton(latch: Latch) {
     area={latch_area(latch)}
     class="latch"
     aria-label="Pull open the {latch.title}"
-    on.click={state.open(latch)}
+    on.click={moves.open(latch)}
   >
     <span class="tag">"open"</span>
   </Hotspot>

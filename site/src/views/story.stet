@@ -1,4 +1,5 @@
 // The night so far, in your own words.
+import ../leaves
 import ../prose/acts { telling }
 import ../prose/hours { deadline, guess_price, search_price }
 import ../prose/remarks { time_last_night }
@@ -21,7 +22,7 @@ view Opening() {
     "That’s {state.night.minutes} minutes. The house seems to remember {whole_night}."
   </p>
   <Inks/>
-  <button class="press" on.click={state.examine(:coat)}>"Look around the hall"</button>
+  <button class="press" on.click={leaves.examine(:coat)}>"Look around the hall"</button>
 }
 
 view Inks() {

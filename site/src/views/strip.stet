@@ -1,6 +1,8 @@
 // The minutes between coming in and midnight, and whose they are.
 import extra/sortable { Sortable }
 import ../address
+import ../leaves
+import ../moves
 import ../prose/remarks { tally, time_last_night }
 import ../rules/house { Thing, whole_night }
 import ../state
@@ -49,7 +51,7 @@ view YourLane() {
       name={act => "the {act.thing.name}"}
       label="What you did"
       flow={:across}
-      on.move={state.play(:reorder(value.id, value.to.index))}
+      on.move={moves.play(:reorder(value.id, value.to.index))}
     >
       view row(act) { <Block thing={act.thing}/> }
     </Sortable>
@@ -70,7 +72,7 @@ view Block(thing: Thing) {
     class.brief={thing.minutes == 1}
     style.--length="{thing.minutes}"
     disabled={not is_known}
-    on.click={state.examine(thing)}
+    on.click={leaves.examine(thing)}
   >
     if steps_before is some(count) {
       <span class="sr-only">"Step {count + 1}: "</span>

@@ -2,6 +2,7 @@
 // the player is right.
 import page
 import extra/sortable { Sortable }
+import ../moves
 import ../prose/clues { crossing_report, meaning }
 import ../prose/hours { search_price }
 import ../prose/things { residue }
@@ -26,7 +27,7 @@ pub view Workings() {
         name={thing => "the {thing.name}’s row"}
         label="The whole night"
         by_handle_only={true}
-        on.move={state.play(:move_row(value.id, value.to.index))}
+        on.move={moves.play(:move_row(value.id, value.to.index))}
       >
         view row(thing) { <Row thing={thing}/> }
       </Sortable>
@@ -48,7 +49,7 @@ view ClueButtons(clues: [Clue]) {
   var presses = 0
 
   fn press(clue: Clue) {
-    count = state.cross_out_by(clue)
+    count = moves.cross_out_by(clue)
     @report = crossing_report(state.game, clue, count)
     @presses += 1
   }
@@ -103,7 +104,7 @@ view Row(thing: Thing) {
     <button
       class="cross"
       aria-label="{verb} the {thing.name}"
-      on.click={state.play(if is_crossed_out { :restore(thing) } else { :cross_out(thing) })}
+      on.click={moves.play(if is_crossed_out { :restore(thing) } else { :cross_out(thing) })}
     >
       {verb}
     </button>
@@ -113,7 +114,7 @@ view Row(thing: Thing) {
 // A row can be searched while it's half hidden. Any other holds still, so that you keep your place.
 fn search(thing: Thing) {
   if not is_in_sight(thing) { Window.scroll_into_view("row-{thing.name}") }
-  state.search(thing)
+  moves.search(thing)
 }
 
 fn is_in_sight(thing: Thing) -> Bool {

@@ -1,0 +1,62 @@
+// Which leaf of the notebook is open, and what's brought into sight on it.
+import ./address
+import ./rules/house { Thing }
+import ./rules/latch { Latch }
+import ./state
+
+pub table Leaf | title: Str {
+  story        | "Your story"
+  close_up     | "Close up"
+  keys         | "The keys"
+  workings     | "Workings"
+}
+
+pub var current = Leaf.story
+var picked = Thing.coat
+
+// A door can shut on what was picked, when the night changes or is forgotten.
+pub live examined = if state.game.can_enter(@picked.room) { @picked } else { Thing.coat }
+
+// This also drops whatever was half done on a leaf, such as a lifted row. Outside the notebook,
+// each control that makes a move has the seed as its key, so that it can't finish one on another
+// night.
+task open_each_night_at_its_story {
+  restart on address.seed
+
+  @current = :story
+}
+
+pub fn turn_to(chosen: Leaf) { @current = chosen }
+
+pub fn examine(thing: Thing) {
+  @picked = thing
+  @current = :close_up
+
+  // Where there's no room for all of these, the later ones win.
+  for id in ["caption", "leaves", "verdict", "examined"] { Window.scroll_into_view(id) }
+}
+
+pub fn show_drawer(latch: Latch) {
+  @current = :keys
+  Window.scroll_into_view(latch.name)
+}
+
+// A scene appears above the drawers, which may have been scrolled to.
+pub fn show_scene() {
+  @current = :keys
+  Window.scroll_into_view("scene")
+}
+
+// It goes by the rows as you've arranged them, since the night's order would give a step away.
+pub fn show_their_rows() {
+  @current = :workings
+  topmost = state.game.workings.rows.first_where(thing => state.account.disowned.has(thing))
+  if topmost is some(thing) { Window.scroll_into_view("row-{thing.name}") }
+}
+
+// The workings report an empty search themselves, so you keep your place in them.
+pub fn show_empty_search() {
+  if @current == :workings { return }
+  @current = :keys
+  Window.scroll_into_view("search-report")
+}
