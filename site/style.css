@@ -25,6 +25,9 @@
   --font-size: 1.0625rem;
   --radius: 2px;
   --clock-height: 1.6rem;
+  /* On an upright phone or tablet the picture sticks to the top of the window, and covers this much
+     of it. The picture is 62vw high there, and picture.css lets the top 10vw scroll away. */
+  --picture-cover: 52vw;
 }
 
 /* On a large screen, the words grow with the picture. */

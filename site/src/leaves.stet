@@ -1,5 +1,7 @@
 // Which leaf of the notebook is open, and what's brought into sight on it.
+import page
 import ./address
+import ./ids
 import ./rules/house { Thing }
 import ./rules/latch { Latch }
 import ./state
@@ -33,30 +35,42 @@ pub fn examine(thing: Thing) {
   @current = :close_up
 
   // Where there's no room for all of these, the later ones win.
-  for id in ["caption", "leaves", "verdict", "examined"] { Window.scroll_into_view(id) }
+  for id in [ids.caption, ids.tabs, ids.verdict, ids.examined] { Window.scroll_into_view(id) }
 }
 
 pub fn show_drawer(latch: Latch) {
   @current = :keys
-  Window.scroll_into_view(latch.name)
+  Window.scroll_into_view(ids.drawer(latch))
 }
 
 // A scene appears above the drawers, which may have been scrolled to.
 pub fn show_scene() {
   @current = :keys
-  Window.scroll_into_view("scene")
+  Window.scroll_into_view(ids.scene)
 }
 
 // It goes by the rows as you've arranged them, since the night's order would give a step away.
 pub fn show_their_rows() {
   @current = :workings
   topmost = state.game.workings.rows.first_where(thing => state.account.disowned.has(thing))
-  if topmost is some(thing) { Window.scroll_into_view("row-{thing.name}") }
+  if topmost is some(thing) { Window.scroll_into_view(ids.row(thing)) }
 }
 
-// The workings report an empty search themselves, so you keep your place in them.
-pub fn show_empty_search() {
-  if @current == :workings { return }
-  @current = :keys
-  Window.scroll_into_view("search-report")
+// An empty search takes time, so its result is always brought into sight. In the workings that's
+// the thing's row, which holds still unless it was partly hidden, so that you keep your place.
+pub fn show_empty_search(thing: Thing) {
+  if @current != :workings {
+    @current = :keys
+    Window.scroll_into_view(ids.search_report)
+  } else if not is_row_in_sight(thing) {
+    Window.scroll_into_view(ids.row(thing))
+  }
+}
+
+fn is_row_in_sight(thing: Thing) -> Bool {
+  row = page.rect("#{ids.row(thing)}") else return false
+  clues = page.rect("#{ids.pinned_clues}") else return false
+  rows = page.rect("#{ids.rows}") else return false
+  row.y >= max(rows.y, clues.y + clues.height)
+    and row.y + row.height <= min(rows.y + rows.height, F64(Window.size().1))
 }

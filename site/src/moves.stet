@@ -26,7 +26,7 @@ pub fn open(latch: Latch) {
 
 pub fn search(thing: Thing) {
   play(:search(thing))
-  if state.phase == :searching { leaves.show_empty_search() } else { leaves.show_scene() }
+  if state.phase == :searching { leaves.show_empty_search(thing) } else { leaves.show_scene() }
 }
 
 pub fn follow(act: Act) {

@@ -1,12 +1,13 @@
 // What to try next, with a button for it where there can be one.
 import ../address
+import ../ids
 import ../leaves
 import ../moves
 import ../prose/prompts { prompt }
 import ../state
 
 pub view Caption() {
-  <div id="caption" class="caption" tabindex="-1">
+  <div id={ids.caption} class="caption" tabindex="-1">
     <div>
       <p role="status">{prompt(state.game)}</p>
       if state.phase == :retracing {

@@ -13,5 +13,5 @@ time { color: var(--overprint); font-weight: 700 }
 .late time { color: var(--pink-text) }
 
 @media (max-width: 56rem) and (orientation: portrait) {
-  .clock { position: sticky; top: 52vw; z-index: 2 }
+  .clock { position: sticky; top: var(--picture-cover); z-index: 2 }
 }

@@ -1,5 +1,6 @@
 // One thing, its evidence, and what you can say about it.
 import ../art/plan { Area, close_up_of, picture_height, picture_width, thing_area }
+import ../ids
 import ../moves
 import ../prose/acts { telling }
 import ../prose/hours { guess_price, search_price }
@@ -12,7 +13,7 @@ import ./detail { Detail }
 pub view CloseUp(thing: Thing) {
   <div class="glance">
     <Detail crop={close_up_of(thing)}><Blinkers area={thing_area(thing)}/></Detail>
-    <header id="examined">
+    <header id={ids.examined}>
       <h2>"The {thing.name}"</h2>
       <span class="label cost">{thing.minutes.with_noun("minute", "minutes")}</span>
     </header>
@@ -83,7 +84,7 @@ view Retrace(thing: Thing) {
     }
   </div>
   <p class="price">{guess_price}</p>
-  <p id="verdict" class="verdict" role="status">
+  <p id={ids.verdict} class="verdict" role="status">
     if @step is none { {@objection} } else { "Yes. It’s just how you would have done it." }
   </p>
 }
@@ -111,7 +112,7 @@ view Recollect(thing: Thing) {
       "That wasn’t me"
     </button>
   </div>
-  <p id="verdict" class="verdict" class.remembered={fit == :in_register} role="status">
+  <p id={ids.verdict} class="verdict" class.remembered={fit == :in_register} role="status">
     {verdict(state.game, thing)}
   </p>
 }

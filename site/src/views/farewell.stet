@@ -3,6 +3,7 @@ import ../address
 import ../art/departure { Departure, MissingKeys }
 import ../art/plan { eye_level }
 import ../endings_found
+import ../ids
 import ../leaves
 import ../moves
 import ../prose/endings { last_words, reckoning, title }
@@ -17,7 +18,7 @@ pub view Gone() {
   place = state.game.mystery.hiding_place
 
   <div class="vignette grainy"><MissingKeys/></div>
-  <h2 id="scene">"The keys were here."</h2>
+  <h2 id={ids.scene}>"The keys were here."</h2>
   <p class="report">{search_report(state.game, place)}</p>
   <p>
     "Their trail needn’t begin where the keys were. "
@@ -31,7 +32,7 @@ pub view Meeting() {
   room = state.game.their_trail().last()?.room else return
 
   <Detail crop={eye_level(room)}><Walkers/></Detail>
-  <h2 id="scene">"Oh. Hello."</h2>
+  <h2 id={ids.scene}>"Oh. Hello."</h2>
   <p>
     "They’re {whereabouts(room)}, where you left them. They’re just your height. "
     "They’re made of {state.account.their_minutes()} minutes that you didn’t want, "
@@ -42,7 +43,7 @@ pub view Meeting() {
 
 pub view Farewell(ending: Ending) {
   <div class="vignette grainy"><Departure ending={ending}/></div>
-  <h2 id="scene">{title(ending)}</h2>
+  <h2 id={ids.scene}>{title(ending)}</h2>
   <p class="last-words">
     if not state.game.do_they_have_keys() {
       <b>{search_report(state.game, state.game.mystery.hiding_place)}</b> " "

@@ -1,4 +1,5 @@
 // The leaf "The keys": the scene if there is one, the four drawers, and the places to search.
+import ../ids
 import ../moves
 import ../prose/clues { discovery, meaning }
 import ../prose/finds { search_report }
@@ -31,7 +32,7 @@ view Search() {
   <div class="places">
     for thing in Thing.all { <Place thing={thing}/> }
   </div>
-  <p id="search-report" class="report" role="status">
+  <p id={ids.search_report} class="report" role="status">
     if state.game.searched.last() is some(thing) { {search_report(state.game, thing)} }
   </p>
 }
@@ -60,7 +61,7 @@ view Drawers() {
     for latch in Latch.all {
       clue = latch.holds else continue
       is_open = state.game.opened.has(latch)
-      <li id={latch.name} class.known={is_open}>
+      <li id={ids.drawer(latch)} class.known={is_open}>
         <span class="label">{latch.title}</span>
         if is_open {
           <small>{discovery(clue)}</small>

@@ -1,5 +1,6 @@
 // The column beside the picture.
 import widgets/tabs
+import ../ids
 import ../leaves { Leaf }
 import ./clock { MorningClock }
 import ./close_up { CloseUp }
@@ -10,7 +11,7 @@ import ./workings { Workings }
 pub view Notebook() {
   <aside class="notebook">
     <tabs.Tabs
-      id="leaves"
+      id={ids.tabs}
       aria-label="Notebook"
       items={Leaf.all}
       selected={leaves.current}
@@ -19,7 +20,7 @@ pub view Notebook() {
       view label(leaf) { {leaf.title} }
     </tabs.Tabs>
     <MorningClock/>
-    <tabs.Panel id="leaves" class="leaf">
+    <tabs.Panel id={ids.tabs} class="leaf">
       match leaves.current {
         :story => <Story/>
         :close_up => <CloseUp thing={leaves.examined} key={leaves.examined}/>

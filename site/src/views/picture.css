@@ -91,7 +91,7 @@ svg { display: block; width: 100%; overflow: visible }
 @media (max-width: 56rem) and (orientation: portrait) {
   .frame { position: sticky; top: -10vw; z-index: 2 }
 
-  /* What stays of the picture is 52vw high. The focus has to stop short of it, and of the clock. */
-  .frame + :global(*) { scroll-margin-top: 53vw }
-  .frame ~ :global(* *) { scroll-margin-top: calc(54vw + var(--clock-height)) }
+  /* The focus has to stop short of what stays of the picture, and of the clock. */
+  .frame + :global(*) { scroll-margin-top: calc(var(--picture-cover) + 1vw) }
+  .frame ~ :global(* *) { scroll-margin-top: calc(var(--picture-cover) + 2vw + var(--clock-height)) }
 }

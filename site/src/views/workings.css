@@ -118,5 +118,5 @@
 
 @media (max-width: 56rem) and (orientation: portrait) {
   .pinned,
-  .workings { --covered: calc(52vw + var(--clock-height)) }
+  .workings { --covered: calc(var(--picture-cover) + var(--clock-height)) }
 }

@@ -1,7 +1,7 @@
 // The leaf "Workings": the clues that you press, above the rows. Nothing here may depend on whether
 // the player is right.
-import page
 import extra/sortable { Sortable }
+import ../ids
 import ../moves
 import ../prose/clues { crossing_report, meaning }
 import ../prose/hours { search_price }
@@ -13,7 +13,7 @@ import ../state
 
 pub view Workings() {
   <PinnedClues/>
-  <div class="workings">
+  <div id={ids.rows} class="workings">
     if state.game.workings.rows.is_empty() {
       <p>"Nothing yet. Each thing that you tell or disown gets a row here."</p>
     } else {
@@ -38,7 +38,7 @@ pub view Workings() {
 view PinnedClues() {
   found = found_clues(state.game)
 
-  <div class="pinned">
+  <div id={ids.pinned_clues} class="pinned">
     if not found.is_empty() { <ClueButtons clues={found}/> }
     if state.phase == :searching { <p class="price">{search_price}</p> }
   </div>
@@ -75,7 +75,7 @@ view Row(thing: Thing) {
   verb = if is_crossed_out { "Restore" } else { "Cross out" }
 
   <div
-    id="row-{thing.name}"
+    id={ids.row(thing)}
     class="entry"
     class.theirs={is_theirs}
     class.crossed-out={is_crossed_out}
@@ -96,7 +96,9 @@ view Row(thing: Thing) {
     // This keeps the focus when its button goes.
     <div class="look" tabindex="-1">
       if state.game.can_search(thing) {
-        <button aria-label="Search the {thing.name}" on.click={search(thing)}>"Search"</button>
+        <button aria-label="Search the {thing.name}" on.click={moves.search(thing)}>
+          "Search"
+        </button>
       } else if state.game.was_searched_in_vain(thing) {
         "Searched in vain"
       }
@@ -109,18 +111,4 @@ view Row(thing: Thing) {
       {verb}
     </button>
   </div>
-}
-
-// A row can be searched while it's half hidden. Any other holds still, so that you keep your place.
-fn search(thing: Thing) {
-  if not is_in_sight(thing) { Window.scroll_into_view("row-{thing.name}") }
-  moves.search(thing)
-}
-
-fn is_in_sight(thing: Thing) -> Bool {
-  row = page.rect("#row-{thing.name}") else return false
-  clues = page.rect(".pinned") else return false
-  rows = page.rect(".workings") else return false
-  row.y >= max(rows.y, clues.y + clues.height)
-    and row.y + row.height <= min(rows.y + rows.height, F64(Window.size().1))
 }
