@@ -19,9 +19,8 @@ var picked = Thing.coat
 // A door can shut on what was picked, when the night changes or is forgotten.
 pub live examined = if state.game.can_enter(@picked.room) { @picked } else { Thing.coat }
 
-// This also drops whatever was half done on a leaf, such as a lifted row. Outside the notebook,
-// each control that makes a move has the seed as its key, so that it can't finish one on another
-// night.
+// This also drops whatever was half done on a leaf, such as a lifted row. PerNight does that for
+// the controls outside the notebook.
 task open_each_night_at_its_story {
   restart on address.seed
 

@@ -1,4 +1,5 @@
 // What a control calls to change the game. Each saves its change, and shows what came of it.
+// A control that's outside the notebook also needs a PerNight around it (views/per_night.stet).
 import ./address
 import ./leaves
 import ./rules/ending { ending_of }

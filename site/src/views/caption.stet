@@ -1,10 +1,10 @@
 // What to try next, with a button for it where there can be one.
-import ../address
 import ../ids
 import ../leaves
 import ../moves
 import ../prose/prompts { prompt }
 import ../state
+import ./per_night { PerNight }
 
 pub view Caption() {
   <div id={ids.caption} class="caption" tabindex="-1">
@@ -18,17 +18,17 @@ pub view Caption() {
       }
     </div>
     if state.phase == :asking {
-      <button key={address.seed} class="press" on.click={moves.play(:ask)}>
-        "Ask them for the keys"
-      </button>
+      <PerNight>
+        <button class="press" on.click={moves.play(:ask)}>"Ask them for the keys"</button>
+      </PerNight>
     } else if state.game.has_nowhere_to_search() {
       if leaves.current != :workings {
         <button class="press" on.click={leaves.turn_to(:workings)}>"Go over your workings"</button>
       }
     } else if state.phase is :remembering | :searching and state.openable.first() is some(latch) {
-      <button key={address.seed} class="press" on.click={moves.open(latch)}>
-        "Open the {latch.title}"
-      </button>
+      <PerNight>
+        <button class="press" on.click={moves.open(latch)}>"Open the {latch.title}"</button>
+      </PerNight>
     } else if state.phase == :searching and leaves.current != :keys {
       <button class="press" on.click={leaves.turn_to(:keys)}>"Go over the clues"</button>
     }

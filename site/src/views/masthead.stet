@@ -4,12 +4,13 @@ import ../moves
 import ../rules/night { last_seed, seed_from }
 import ../save
 import ../state
+import ./per_night { PerNight }
 
 pub view Masthead() {
   <header class="masthead">
     <h1 class.in-register={state.phase == :found}>"You Came In, and Then"</h1>
     <nav aria-label="Nights">
-      <NightPicker key={address.seed}/>
+      <PerNight><NightPicker/></PerNight>
       <button class="quiet" on.click={address.visit_another()}>"Another night"</button>
       <button class="quiet" disabled={state.moves.is_empty()} on.click={confirm_forgetting()}>
         "Begin again"

@@ -1,5 +1,4 @@
 // The whole house, with a button over everything that can be touched.
-import ../address
 import ../art/outside { Car, LastNight, Shell }
 import ../art/plan {
   Area, corner, picture_height, picture_width, room_height, thing_area, latch_area, room_width,
@@ -10,6 +9,7 @@ import ../rules/house { Room, Thing }
 import ../rules/latch { Latch }
 import ../state
 import ./latches { Latches }
+import ./per_night { PerNight }
 import ./plates { RoomPrint }
 import ./walkers { Walkers }
 
@@ -19,7 +19,9 @@ pub view Picture() {
       <div class="grainy"><Print/></div>
       for room in Room.all { <RoomName room={room}/> }
       for thing in Thing.all if state.game.can_enter(thing.room) { <ThingButton thing={thing}/> }
-      for latch in state.openable { <LatchButton latch={latch}/> }
+      <PerNight>
+        for latch in state.openable { <LatchButton latch={latch}/> }
+      </PerNight>
     </div>
   </div>
 }
@@ -79,7 +81,6 @@ view ThingButton(thing: Thing) {
 
 view LatchButton(latch: Latch) {
   <Hotspot
-    key={address.seed}
     area={latch_area(latch)}
     class="latch"
     aria-label="Pull open the {latch.title}"

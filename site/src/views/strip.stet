@@ -1,11 +1,11 @@
 // The minutes between coming in and midnight, and whose they are.
 import extra/sortable { Sortable }
-import ../address
 import ../leaves
 import ../moves
 import ../prose/remarks { tally, time_last_night }
 import ../rules/house { Thing, whole_night }
 import ../state
+import ./per_night { PerNight }
 
 pub view Strip() {
   <section class="strip" aria-label="The minutes">
@@ -43,18 +43,19 @@ view Ruler() {
 // What's still unexplained queues up behind your story, since it's yours until you say otherwise.
 view YourLane() {
   <div class="lane yours">
-    <Sortable
-      key={address.seed}
-      class="story"
-      items={state.account.story}
-      id={act => act.thing}
-      name={act => "the {act.thing.name}"}
-      label="What you did"
-      flow={:across}
-      on.move={moves.play(:reorder(value.id, value.to.index))}
-    >
-      view row(act) { <Block thing={act.thing}/> }
-    </Sortable>
+    <PerNight>
+      <Sortable
+        class="story"
+        items={state.account.story}
+        id={act => act.thing}
+        name={act => "the {act.thing.name}"}
+        label="What you did"
+        flow={:across}
+        on.move={moves.play(:reorder(value.id, value.to.index))}
+      >
+        view row(act) { <Block thing={act.thing}/> }
+      </Sortable>
+    </PerNight>
     <ul class="unexplained" aria-label="Still unexplained">
       for thing in Thing.all if not state.account.mentions(thing) {
         <li><Block thing={thing}/></li>
