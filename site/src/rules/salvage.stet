@@ -46,6 +46,7 @@ fn readable<T: Json>(texts: [Text]) -> List<T> {
 
 data Fields is Json { latest: RawJson?, moves: RawJson?, endings: RawJson? }
 
+// Returns none if the text isn't a JSON object, or has one of the three parts twice.
 fn cut_as_json(text: Str) -> Pieces? {
   fields = try json.try_decode<Fields>(text)
   nights = readable<(Int, List<RawJson>)>(items(fields.moves))
@@ -66,24 +67,50 @@ fn items(list: RawJson?) -> List<Text> {
 // how the page lays out a save:
 // {"latest":1,"moves":[[1,[MOVE,MOVE]],[6,[MOVE]]],"endings":["lodger"]}.
 fn cut_at_punctuation(text: Str) -> Pieces {
-  (head, rest) = text.cut_text(`,"moves":[`)
-  parts = ",{rest else ""}".split_text(",[").list()
-  var nights = List<Entry>()
-  for i in 1..parts.size {
-    seed = parts[i - 1].to_int() else continue
-    nights.push(Entry { seed, moves: cut_moves(parts[i]) })
-  }
-
-  tail = text.split_text(`"endings":[`).list()[1..].last() else ""
+  (before_nights, from_nights_on) = text.cut_text(`,"moves":[`)
   Pieces {
-    latest: head.strip_prefix(`{"latest":`) else "",
-    nights,
-    endings: tail.cut(']').0.split(',').list().map(name => "{name}"),
+    latest: before_nights.strip_prefix(`{"latest":`) else "",
+    nights: cut_nights(from_nights_on else ""),
+    endings: cut_endings(text),
   }
 }
 
-// Every move but "ask" is in braces.
+// An entry is found by how it starts, and runs until the next one does. So a night that has lost
+// its closing brackets can't swallow the nights after it.
+fn cut_nights(text: Str) -> List<Entry> {
+  // `,[` comes before each night's number and before its moves, and never inside a move. Only the
+  // first night lacks the comma, so it's given one. The parts are then a number, that night's
+  // moves, the next number, and so on.
+  parts = ",{text}".split_text(",[")
+
+  // Damage can add a `,[` or lose one, which would put every later pair out of step. So each part
+  // is tried as a number, with the next as its moves.
+  var nights = List<Entry>()
+  for at in 0..parts.size - 1 {
+    seed = parts[at].to_int() else continue
+    nights.push(Entry { seed, moves: cut_moves(parts[at + 1]) })
+  }
+
+  nights
+}
+
+// Each move is cut off at both of its own ends, so one that's damaged can't take a neighbor with
+// it. None of the marks that are looked for occurs inside a move.
 fn cut_moves(text: Str) -> List<Text> {
-  apart = text.replace(`"ask"`, "\n\"ask\"\n").replace(`,{`, "\n\{").replace("},", "}\n")
-  apart.replace("}]", "}\n").lines().map(line => "{line}")
+  text
+    .replace(`"ask"`, "\n\"ask\"\n")  // This is the only move that isn't in braces.
+    .replace(`,{`, "\n\{")  // A move starts here, even if the one before has lost its end.
+    .replace("},", "}\n")  // A move ends here, even if the one after has lost its start.
+    .replace("}]", "}\n")  // The night's last move ends here, whatever follows it.
+    .lines()
+    .map(line => "{line}")
+}
+
+fn cut_endings(text: Str) -> List<Text> {
+  // The page writes the endings last, so an earlier match is damage among the moves.
+  (_, some(from_endings_on)) = text.cut_last_text(`"endings":[`) else return []
+
+  // A save that's cut short has no closing bracket, and then all that's left is tried.
+  (names, _) = from_endings_on.cut(']')
+  names.split(',').list().map(name => "{name}")
 }

@@ -45,6 +45,17 @@ test "a move that's cut short costs just that move" {
   }
 }
 
+test "a move that has lost its start costs just that move" {
+  (before, after) = (`{"latest":1,"moves":[[1,[{"disown":"coat"},`, `,{"disown":"cup"}]]]`)
+  expect salvage(before + `isown":"post"}` + after).moves_on(1) == [:disown(:coat), :disown(:cup)]
+}
+
+test "endings that are cut short are kept as far as they're whole" {
+  start = `{"latest":1,"moves":[],"endings":["lodger","visitor`
+  expect salvage(start).endings == [:lodger]
+  expect salvage(start + `"`).endings == [:lodger, :visitor]
+}
+
 // Puts `junk` in place of `count` characters of one night's list of moves, brackets and all.
 fn expect_contained(shelf: Shelf, seed: Seed, at: Int, count: Int, junk: Str) {
   moves = json.encode(shelf.moves_on(seed))
