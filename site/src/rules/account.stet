@@ -59,7 +59,6 @@ pub spec fn Account.differs_just_in(self, thing: Thing, before: Account) -> Bool
 // A new recollection goes at the end of the story. A second thought keeps the first one's place.
 pub fn Account.recall(edit self, act: Act) {
   claim @story.has(act)
-  claim every other in old @story { other.thing == act.thing or @story.has(other) }
   claim @story_without(act.thing) == old @story_without(act.thing)
   claim every i, other in old @story { @story.get(i)?.thing == other.thing }
   claim @disowned == (old @disowned).filter(thing => thing != act.thing)

@@ -98,15 +98,15 @@ pub fn Game.after(self, move: Move) -> Game {
   next
 }
 
-// A move that isn't allowed does nothing.
+// A move that isn't allowed does nothing. The claims are by subject: the night, your account, doors
+// and drawers, searching, retracing and asking, the clock, and the workings.
 pub fn Game.play(edit self, move: Move) {
+  // --- The night ---
+
   // No move changes what really happened.
   claim identical(@mystery, old @mystery)
 
-  // The other figure is given nothing but what you disown.
-  claim every thing in @account.disowned {
-    (old @account).disowned.has(thing) or move == :disown(thing)
-  }
+  // --- Your account ---
 
   // In a room that you can enter, you may say what you like.
   claim if move is :recall(act) and old @can_enter(act.thing.room) { @account.story.has(act) }
@@ -115,16 +115,10 @@ pub fn Game.play(edit self, move: Move) {
   // Anything that you've said can be taken back, at any time.
   claim if move is :take_back(thing) { not @account.mentions(thing) }
 
-  // A move leaves the rest of your story in its order, and your other denials too.
-  spec subject = subject_of(move)
-  claim if subject is some(thing) {
-    @account.story_without(thing) == (old @account).story_without(thing)
-  } else {
-    @account == old @account
+  // The other figure is given nothing but what you disown.
+  claim every thing in @account.disowned {
+    (old @account).disowned.has(thing) or move == :disown(thing)
   }
-
-  claim @account.disowned.filter(thing => thing != subject)
-    == (old @account).disowned.filter(thing => thing != subject)
 
   // Disowning gives back the minutes if they were in your story, and the other figure has them
   // once.
@@ -146,16 +140,40 @@ pub fn Game.play(edit self, move: Move) {
       }
   }
 
+  // A move leaves the rest of your story in its order, and your other denials too.
+  spec subject = subject_of(move)
+  claim if subject is some(thing) {
+    @account.story_without(thing) == (old @account).story_without(thing)
+  } else {
+    @account == old @account
+  }
+
+  claim @account.disowned.filter(thing => thing != subject)
+    == (old @account).disowned.filter(thing => thing != subject)
+
+  // --- Doors and drawers ---
+
   // A latch opens just when it's tried while it's solid, and then stays open.
   claim every latch: Latch {
     @opened.has(latch)
       == ((old @opened).has(latch) or move == :open(latch) and old @is_solid(latch))
   }
 
+  // --- Searching ---
+
   // A search turns something up just when it's in the right place, and that isn't crossed out.
   claim if move is :search(thing) and old @phase() == :searching and old @can_enter(thing.room) {
     (@phase() != :searching) == (thing == @mystery.hiding_place and not old @is_crossed_out(thing))
   }
+
+  // No other move searches for you, and nothing undoes a search.
+  claim every thing: Thing {
+    @searched.has(thing)
+      == ((old @searched).has(thing)
+        or move == :search(thing) and old @phase() == :searching and not old @is_crossed_out(thing))
+  }
+
+  // --- Retracing and asking ---
 
   // Their trail is followed by its true next step and no other, and at its end they never refuse.
   claim if move is :follow(act) and old @phase() == :retracing {
@@ -164,14 +182,10 @@ pub fn Game.play(edit self, move: Move) {
 
   claim if move == :ask and old @phase() == :asking { @phase() == :found }
 
-  // No other move searches, follows or asks for you.
-  claim every thing: Thing {
-    @searched.has(thing)
-      == ((old @searched).has(thing)
-        or move == :search(thing) and old @phase() == :searching and not old @is_crossed_out(thing))
-  }
+  // A wrong guess gets you no further, and undoes nothing.
+  claim if move is :misstep(_) { have_same_progress(self, old self) }
 
-  // Retracing and asking start over when your denials change, and only then.
+  // No other move follows or asks for you. Both start over when your denials change, and only then.
   claim if have_same_denials(@account, old @account) {
     (@followed == old @followed or move is :follow(_) and old @phase() == :retracing)
       and @has_asked == (old @has_asked or move == :ask and old @phase() == :asking)
@@ -184,6 +198,8 @@ pub fn Game.play(edit self, move: Move) {
     every i, act in old @retraced() { @retraced().get(i) == act }
   }
 
+  // --- The clock ---
+
   // An empty search takes 5 minutes, a wrong guess takes 1, and the clock stops at noon.
   spec price = match move {
     :search(thing) if old @can_search(thing) and thing != (old @mystery).hiding_place => 5
@@ -192,8 +208,8 @@ pub fn Game.play(edit self, move: Move) {
   }
 
   claim @time == min(old @time + price, 240)
-  claim @time >= old @time
-  claim if move is :misstep(_) { have_same_progress(self, old self) }
+
+  // --- The workings ---
 
   // Pencilling changes the workings, and nothing else.
   claim if move is :move_row(_, _) | :cross_out(_) | :restore(_) {
