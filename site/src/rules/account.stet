@@ -108,14 +108,10 @@ pub fn Account.reorder(edit self, thing: Thing, to: Int) {
   act = @story.remove(from)
   spec rest = @story
   @story.insert(to, act)
-  proof same_without(before[..from], act, before[from + 1..])
-  proof same_without(rest[..to], act, rest[to..])
 
   // Before and after, the story is the same `rest` with the act put into it.
-  prove identical(before, before[..from] + [act] + before[from + 1..])
-  prove identical(rest, before[..from] + before[from + 1..])
-  prove identical(rest, rest[..to] + rest[to..])
-  prove identical(@story, rest[..to] + [act] + rest[to..])
+  proof same_without(before[..from], act, before[from + 1..])
+  proof same_without(rest[..to], act, rest[to..])
 }
 
 proof fn same_without(earlier: [Act], moved: Act, later: [Act]) {

@@ -148,8 +148,6 @@ proof fn inserting_moves_nothing_else(others: [Thing], to: Int, thing: Thing, ac
   claim every row: Thing { rows.has(row) == (others.has(row) or row == thing) }
   claim identical(rows.filter(row => row != thing), others)
   claim identical(yours_among(rows, account), yours_among(others, account))
-
-  prove identical(others, others[..to] + others[to..])
 }
 
 pub fn Workings.cross_out(edit self, thing: Thing) {
