@@ -17,6 +17,25 @@ test "the blue plate shows the true night" {
   }
 }
 
+test "the README's example goes as it's shown" {
+  tab = open_tab("/?night=1")
+  tab.click("Look around the hall")
+  expect tab.has_text(css(".evidence"), "Two linings stick out like ears.")
+  expect tab.texts(css(".evidence"))[0].ends_with("On the collar, a handprint of plain rain.")
+  tab.click("I hung up the coat")
+  expect tab.is_visible("No. That would have left it some other way.")
+  tab.click("I went through the pockets")
+  expect tab.count(css(".picture .pink.in-register > [data-act^=coat]")) == 1
+  expect tab.texts(css(".strip .totals .yours span")) == ["You", "1 of 22 minutes"]
+  tab.click("Look at the post")
+  expect tab.is_visible("On the top envelope, a tuft of wool.")
+  tab.click("That wasn’t me")
+  expect tab.texts(css(".verdict"))
+    == ["Somebody else, then. You have 2 minutes back, and they have a little more ink."]
+  tab.click("Open the kitchen door")
+  expect tab.texts(css(".thing")) == ["coat", "post", "tap", "cup", "chair"]
+}
+
 test "it fits a phone, and can be played by touch" {
   set_time_limit(120s)
   tab = open_blank_tab()
